@@ -1,0 +1,16 @@
+# Notes
+
+## Open questions
+SPEC.md is a short brief. These are the readings that were chosen, for the owner to confirm.
+
+- **Is the tide's time real time?** Here it's counted in moves, so the player may think for as long as they like, and "fits within the time" doesn't depend on how fast they type.
+- **What holds a rope while it's pulled?** A real rope with a loose end can be dragged out of any braid, which would leave no puzzle. Here both ends of every line stay where they are during a pull.
+- **What happens when the tide reaches a line?** Here its boat goes adrift and the beach is lost, and the player can take moves back or start again.
+
+## Rules that must always hold
+1. When I step over a line, mine lies on top, and when I duck under, it lies beneath. The screen shows it that way.
+2. Pulling tight removes only crossings that real rope could slide out of. It never passes one line through another, or moves an end.
+3. If I walk a line back the way it came and pull, that crossing goes.
+4. I can coil a line when it has no crossings left, and never before.
+5. Every tangle is made by moves that I could make, and reversing them saves every boat before the tide.
+6. The tide climbs row by row, and takes a boat only when the time shown for its row has run out. A move that's refused costs me nothing.
