@@ -1,0 +1,119 @@
+import random
+import ./notation { crossings_of }
+
+fn pulls_to(before: Str, after: Str) -> Bool {
+  tightened(crossings_of(before)) == crossings_of(after)
+}
+
+test "a line is followed through its crossings" {
+  crossings = crossings_of("0v 1^")
+  expect [0, 1, 2, 3].map(row => line_ending_in(crossings, Row(row))) == [1, 2, 0, 3]
+}
+
+test "a loop that lies on another line slides off it" {
+  expect pulls_to("", "") and pulls_to("0v 0^", "") and pulls_to("3^ 3v", "")
+  expect pulls_to("0v 1^ 2v 2^ 1v 0^", "")
+}
+
+test "two lines that are hooked around each other hold" { expect pulls_to("0v 0v", "0v 0v") }
+
+test "crossings cancel past those of other lines" { expect pulls_to("0v 2v 5^ 0^", "2v 5^") }
+
+test "a third line that's threaded through a loop holds it" {
+  expect pulls_to("0v 1v 1v 0^", "0v 1v 1v 0^")
+  expect pulls_to("0v 1v 0^", "0v 1v 0^")
+}
+
+test "a loop slides past a line that lies over it or under it" {
+  expect pulls_to("0v 1v 0v 1^", "1v 0v")
+  expect pulls_to("0v 1^ 0^ 1^", "1^ 0^")
+  expect pulls_to("0v 1v 0v 1^ 0^ 1^", "")
+}
+
+test "a plait holds, although any two of its lines would come apart without the third" {
+  plait = "0v 1^ 0v 1^ 0v 1^"
+  expect pulls_to(plait, plait)
+}
+
+// What follows is Artin's model of rope. Thread a hoop around each line at its boat, and push the
+// hoops out to the free ends. Two tangles are the same just if the hoops end up wound the same way.
+// A winding lists the lines that it passes around, from 1, with a minus for the other way around.
+fn joined(parts: [List<Int>]) -> List<Int> {
+  var winding = List<Int>()
+  for part in parts {
+    for turn in part {
+      if winding.last() == -turn { _ = winding.pop() } else { winding.push(turn) }
+    }
+  }
+
+  winding
+}
+
+fn backward(winding: [Int]) -> List<Int> { winding.reversed().map(turn => -turn) }
+
+fn windings(crossings: [Crossing]) -> List<List<Int>> {
+  var hoops: List<List<Int>> = []
+  for line in 1..=max_lines { hoops.push([line]) }
+  for crossing in crossings {
+    (a, b) = (copy hoops[crossing.gap], copy hoops[crossing.gap + 1])
+    (hoops[crossing.gap], hoops[crossing.gap + 1]) = match crossing.top {
+      :down => (joined([a, b, backward(a)]), a)
+      :up => (b, joined([backward(b), a, b]))
+    }
+  }
+
+  hoops
+}
+
+// Counts the crossings at which one line lies on top of another.
+fn times_on_top(crossings: [Crossing], top: Row, beneath: Row) -> Int {
+  var count = 0
+  for at, crossing in crossings {
+    falling = line_ending_in(crossings[..at], crossing.gap)
+    rising = line_ending_in(crossings[..at], crossing.gap + 1)
+    pair = if crossing.top is :down { (falling, rising) } else { (rising, falling) }
+    if pair == (top, beneath) { count += 1 }
+  }
+
+  count
+}
+
+fn check_pull(before: [Crossing]) {
+  after = tightened(before)
+  expect windings(after) == windings(before)
+  for top in 0..4 {
+    for beneath in 0..4 {
+      removed = times_on_top(before, top, beneath) - times_on_top(after, top, beneath)
+      expect removed >= 0 and removed % 2 == 0
+    }
+  }
+}
+
+// Windings can double in length at each crossing.
+type ShortTangle = List<Crossing> where it.size <= 14
+
+test "a pull leaves the same tangle in Artin's model" (before: ShortTangle) { check_pull(before) }
+
+test "so does a pull on each tangle of four lines with five crossings" {
+  choices = crossings_of("0v 0^ 1v 1^ 2v 2^")
+  for number in 0..6.pow(5) {
+    check_pull(List.filled_by(5, at => choices[number / 6.pow(at) % 6]))
+  }
+}
+
+test "one pull also removes what its own sliding has loosened" {
+  expect tightened(crossings_of("1^ 0v 1v 1v 1v 0v 1v 0^")).size == 4
+}
+
+test "a second pull finds nothing more" (before: List<Crossing>) {
+  expect tightened(tightened(before)) == tightened(before)
+}
+
+test "nor does it on long tangles of a few lines" {
+  var rng = random.new(1)
+  for _ in 0..3000 {
+    before =
+      List.filled_by(20, _ => Crossing { gap: Gap(rng.below(3)), top: Heading.all[rng.below(2)] })
+    expect tightened(tightened(before)) == tightened(before)
+  }
+}
