@@ -2,6 +2,7 @@
 //
 // Lines lie along the rows of the beach, with row 0 at the top. Each is tied to a boat on the left,
 // and has a free end on the right. A tangle is the list of their crossings, from the boats outward.
+import ./rope_law { at_ends, past }
 
 pub const max_lines = 7
 
@@ -27,15 +28,48 @@ pub fn Crossing.touches(self, row: Row) -> Bool { row == @gap or row == @gap + 1
 
 // Returns the line whose free end is in this row. A line is known by the row of its boat.
 pub fn line_ending_in(crossings: [Crossing], row: Row) -> Row {
+  claim result == at_ends(crossings)[row].line
+
   last = crossings.last() else return row
   from: Row = if row == last.gap { row + 1 } else if row == last.gap + 1 { row - 1 } else { row }
   line_ending_in(crossings[..crossings.size - 1], from)
 }
 
+pub spec fn uses_gap(crossings: [Crossing], gap: Int) -> Bool {
+  any crossing in crossings { crossing.gap == gap }
+}
+
+// Somewhere, a line crosses another and comes straight back on the same side of it.
+pub spec fn has_loose_loop(crossings: [Crossing]) -> Bool {
+  any at in 1..crossings.size {
+    crossings[at - 1].gap == crossings[at].gap and crossings[at - 1].top != crossings[at].top
+  }
+}
+
 // Returns what's left after the lines are pulled tight, with all of their ends held in place.
 pub fn tightened(crossings: [Crossing]) -> List<Crossing> {
+  // Real rope could slide from the one tangle to the other.
+  claim at_ends(result) == at_ends(crossings)
+
+  // A pull only ever helps, and leaves no loose loop behind.
+  claim result == crossings or result.size <= crossings.size - 2
+  claim every gap: Gap {
+    if uses_gap(result, gap) { uses_gap(crossings, gap) }
+  }
+
+  claim not has_loose_loop(result)
+  claim terminates
+
   var tight = copy crossings
   loop {
+    invariant at_ends(tight) == at_ends(crossings)
+    invariant tight == crossings or tight.size <= crossings.size - 2
+    invariant every gap: Gap {
+      if uses_gap(tight, gap) { uses_gap(crossings, gap) }
+    }
+
+    decreases tight.size
+
     // Crossings that slide free can loosen others that were already passed, so go over them again.
     tighter = tugged(tight)
     if tighter.size == tight.size { return tight }
@@ -45,8 +79,20 @@ pub fn tightened(crossings: [Crossing]) -> List<Crossing> {
 
 // Tries once to cancel each crossing against those that are nearer the boats.
 fn tugged(crossings: [Crossing]) -> List<Crossing> {
+  claim at_ends(result) == at_ends(crossings)
+  claim result.size <= crossings.size - 2 or (result == crossings and not has_loose_loop(result))
+  claim every gap: Gap {
+    if uses_gap(result, gap) { uses_gap(crossings, gap) }
+  }
+
   var tight = List<Crossing>()
-  for crossing in crossings {
+  for at, crossing in crossings {
+    invariant at_ends(tight) == at_ends(crossings[..at])
+    invariant tight.size <= at - 2 or (tight == crossings[..at] and not has_loose_loop(tight))
+    invariant every gap: Gap {
+      if uses_gap(tight, gap) { uses_gap(crossings, gap) }
+    }
+
     if canceled_by(tight, crossing) is some(rest) { tight = rest } else { tight.push(crossing) }
   }
 
@@ -56,20 +102,42 @@ fn tugged(crossings: [Crossing]) -> List<Crossing> {
 // Slides `added` from the free ends toward the boats, in search of a crossing that it cancels.
 // Returns the tangle without those two, or none if `added` snags on the way.
 pub fn canceled_by(crossings: [Crossing], added: Crossing) -> List<Crossing>? {
+  claim if result is some(rest) {
+    at_ends(rest) == past(at_ends(crossings), added) and rest.size == crossings.size - 1
+  }
+
+  claim if result is some(rest) {
+    every gap: Gap {
+      if uses_gap(rest, gap) { uses_gap(crossings, gap) }
+    }
+  }
+
+  claim if crossings.last() is some(end) and end.gap == added.gap and end.top != added.top {
+    result is not none
+  }
+
+  decreases crossings.size
+
   last = crossings.last() else return none
   earlier = crossings[..crossings.size - 1]
-  if are_apart(last.gap, added.gap) { return (try canceled_by(earlier, added)) + [last] }
+  if are_apart(last.gap, added.gap) {
+    proof rope_law.distant_crossings_swap(at_ends(earlier), last, added)
+    return (try canceled_by(earlier, added)) + [last]
+  }
 
   // Two lines that cross twice come apart if the same one is on top both times. That line heads one
   // way and then the other.
   if last.gap == added.gap {
-    return if last.top == added.top { none } else { copy earlier }
+    if last.top == added.top { return none }
+    proof rope_law.loop_slides_off(at_ends(earlier), last, added)
+    return copy earlier
   }
 
   // A third line is in the way. If it crosses both of ours, the three make a triangle, which can be
   // slid inside out unless each of them lies on top of the next.
   (before, first) = try slide_out(earlier, added.gap)
   if first.top == added.top and last.top != added.top { return none }
+  proof rope_law.triangle_turns(at_ends(before), first, last, added)
   rest = try canceled_by(before, Crossing { gap: last.gap, top: added.top })
   rest + [Crossing { gap: added.gap, top: last.top }, Crossing { gap: last.gap, top: first.top }]
 }
@@ -77,11 +145,23 @@ pub fn canceled_by(crossings: [Crossing], added: Crossing) -> List<Crossing>? {
 // Slides the last crossing of this gap out to the free ends, and returns the others and it. Returns
 // none if there's no such crossing, or one of its lines is crossed again further out.
 fn slide_out(crossings: [Crossing], gap: Gap) -> (List<Crossing>, Crossing)? {
+  claim if result is some((others, found)) {
+    at_ends(crossings) == past(at_ends(others), found) and others.size == crossings.size - 1
+  }
+
+  claim if result is some((_, found)) { found.gap == gap and uses_gap(crossings, gap) }
+  claim if result is some((others, _)) {
+    every other: Gap {
+      if uses_gap(others, other) { uses_gap(crossings, other) }
+    }
+  }
+
   last = crossings.last() else return none
   earlier = crossings[..crossings.size - 1]
   if last.gap == gap { return (copy earlier, last) }
   if not are_apart(last.gap, gap) { return none }
   (others, found) = try slide_out(earlier, gap)
+  proof rope_law.distant_crossings_swap(at_ends(others), found, last)
   (others + [last], found)
 }
 
