@@ -1,0 +1,68 @@
+import ./notation { crossings_of }
+
+fn after(lines: LineCount, moves: [Move]) -> Moorings {
+  var moorings = Moorings.new(lines)
+  for move in moves { moorings.play(move) }
+  moorings
+}
+
+test "the carried line lies on top after over, and beneath after under" {
+  expect after(3, [:pick_up, :cross(:down, :over), :cross(:down, :under)]).crossings
+    == crossings_of("0v 1^")
+  expect after(3, [:walk(:down), :pick_up, :cross(:up, :over)]).crossings == crossings_of("0^")
+  expect after(3, [:walk(:down), :pick_up, :cross(:up, :under)]).crossings == crossings_of("0v")
+}
+
+test "a crossing is undone by carrying the top line back over, or the other back under" {
+  var moorings = after(2, [:pick_up, :cross(:down, :over)])
+  undoing: List<List<Move>> = [
+    [:cross(:up, :over)],
+    [:put_down, :walk(:up), :pick_up, :cross(:down, :under)],
+  ]
+  for move in undoing[each(0, 1)] { moorings.play(move) }
+  expect moorings.play(:coil) fails :still_crossed
+  moorings.play(:pull)
+  moorings.play(:coil)
+  expect moorings.is_coiled[moorings.fisher] and not moorings.is_carrying
+}
+
+test "coming back on the wrong side hooks the lines together" {
+  expect after(2, [
+    :pick_up,
+    :cross(:down, :over),
+    :cross(:up, :under),
+    :pull,
+  ]) fails :nothing_slides
+}
+
+test "a clear line can be coiled while others are tangled" {
+  moorings = after(3, [:pick_up, :cross(:down, :over), :put_down, :walk(:down), :coil])
+  expect moorings.is_coiled == [false, false, true]
+}
+
+test "each refusal says what's wrong" {
+  expect after(2, [:walk(:up)]) fails :off_the_beach
+  expect after(2, [:walk(:down), :walk(:down)]) fails :off_the_beach
+  expect after(2, [:pick_up, :walk(:down)]) fails :hands_full
+  expect after(2, [:cross(:down, :over)]) fails :hands_empty
+  expect after(2, [:put_down]) fails :hands_empty
+  expect after(2, [:coil, :pick_up]) fails :no_line_here
+  expect after(2, [:coil, :coil]) fails :no_line_here
+  expect after(2, [:pick_up, :cross(:up, :over)]) fails :no_line_to_cross
+  expect after(2, [:coil, :walk(:down), :pick_up, :cross(:up, :over)]) fails :no_line_to_cross
+}
+
+test "the fisher keeps hold of the same line through every crossing and pull" (
+  lines: LineCount,
+  moves: List<Move>,
+) {
+  var moorings = Moorings.new(lines)
+  for move in moves {
+    before = copy moorings
+    moorings.play(move) catch _ { continue }
+    if before.is_carrying and moorings.is_carrying {
+      expect tangle.line_ending_in(moorings.crossings, moorings.fisher)
+        == tangle.line_ending_in(before.crossings, before.fisher)
+    }
+  }
+}
