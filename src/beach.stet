@@ -1,0 +1,88 @@
+// One beach being played: the moorings, and the tide that climbs toward them. Time is counted in
+// minutes, and passes only when the fisher moves.
+import ./moorings { Moorings, Move, Refusal }
+import ./tangle { Row }
+
+pub type Outcome = unfinished | saved | adrift(Row)
+
+// For each row, the minute at which the water covers it. It climbs one row at a time.
+pub type Tide { pub readonly floods_at: List<Size> }
+  where floods_at.all(minute => minute > 0) and every low in 0..floods_at.size {
+    every high in 0..low { floods_at[low] < floods_at[high] }
+  }
+
+pub fn Tide.new(take floods_at: List<Size>) -> Tide { Tide { floods_at } }
+
+pub type Beach {
+  pub readonly moorings: Moorings,
+  pub readonly tide: Tide,
+  pub readonly minute: Size = 0,
+}
+  claim @tide.floods_at.size == @moorings.rows()
+
+pub fn Beach.new(take moorings: Moorings, take tide: Tide) -> Beach {
+  require tide.floods_at.size == moorings.rows()
+
+  Beach { moorings, tide }
+}
+
+pub table minutes_for(move: Move) -> Size {
+  :pick_up or :put_down                      => 0
+  :walk(_) or :cross(_, _) or :pull or :coil => 1
+}
+
+// This many more moves can be made in the row, and the last of them may be the one that coils it.
+pub fn Beach.minutes_left(self, row: Row) -> Int { @tide.floods_at[row] - @minute }
+
+pub fn Beach.is_flooded(self, row: Row) -> Bool { @minutes_left(row) <= 0 }
+
+pub fn Beach.outcome(self) -> Outcome {
+  claim (result is :saved) == @moorings.is_coiled.all(is_coiled => is_coiled)
+  claim (result is :adrift(_)) == any row in 0..@moorings.rows() {
+    not @moorings.is_coiled[row] and @minute >= @tide.floods_at[row]
+  }
+
+  claim if result is :adrift(row) {
+    row < @moorings.rows() and not @moorings.is_coiled[row] and @minute >= @tide.floods_at[row]
+  }
+
+  // The water reaches the lowest line first.
+  lowest = @moorings.is_coiled.find_last_where(is_coiled => not is_coiled) else return :saved
+  if @is_flooded(Row(lowest)) { :adrift(Row(lowest)) } else { :unfinished }
+}
+
+// Makes the move and lets its time pass, or fails with a Refusal.
+pub fn Beach.play(edit self, move: Move) {
+  claim if fails { self == old self }
+  claim @tide == old @tide
+  claim if succeeds {
+    @minute == old @minute + if move is :pick_up | :put_down { 0 } else { 1 }
+  }
+
+  // Nothing is rescued from under the water, and the fisher never has to work in it.
+  claim every row in 0..(old @moorings).rows() {
+    if @moorings.is_coiled[row] != (old @moorings).is_coiled[row] {
+      old @minute < @tide.floods_at[row]
+    }
+  }
+
+  claim if (old self).outcome() is not :unfinished { fails }
+  claim if succeeds
+      and @outcome() is :unfinished
+      and not (old self).is_flooded((old @moorings).fisher) {
+    not @is_flooded(@moorings.fisher)
+  }
+
+  if @outcome() is not :unfinished { fail Refusal.beach_is_over }
+  if move is :walk(heading) and @moorings.next_row(heading) is some(row) and @is_flooded(row) {
+    fail Refusal.in_the_water
+  }
+
+  @moorings.play(move)
+  @minute += minutes_for(move)
+
+  // The water chases the fisher out of an empty row, at no cost.
+  if @outcome() is :unfinished and @is_flooded(@moorings.fisher) {
+    @moorings.play(:walk(:up)) catch _ { panic("a line that's still dry lies above the water") }
+  }
+}
