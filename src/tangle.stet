@@ -167,3 +167,20 @@ fn slide_out(crossings: [Crossing], gap: Gap) -> (List<Crossing>, Crossing)? {
 
 // Crossings in gaps that share no row can slide past each other.
 fn are_apart(a: Gap, b: Gap) -> Bool { (a - b).abs() >= 2 }
+
+// Returns the column that each crossing lies in, when all are pushed as near the boats as they go.
+pub fn columns(crossings: [Crossing]) -> List<Size> {
+  var first_free: [Size; max_lines] = [0; max_lines], found = List<Size>()
+  for crossing in crossings {
+    column = max(first_free[crossing.gap], first_free[crossing.gap + 1])
+    found.push(column)
+    first_free[crossing.gap] = column + 1
+    first_free[crossing.gap + 1] = column + 1
+  }
+
+  found
+}
+
+pub fn column_count(crossings: [Crossing]) -> Size {
+  if columns(crossings).max() is some(last) { last + 1 } else { 0 }
+}

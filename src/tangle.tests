@@ -10,6 +10,11 @@ test "a line is followed through its crossings" {
   expect [0, 1, 2, 3].map(row => line_ending_in(crossings, Row(row))) == [1, 2, 0, 3]
 }
 
+test "crossings share a column unless they share a row" {
+  expect columns(crossings_of("0v 1v 3v 0^ 2^")) == [0, 1, 0, 2, 2]
+  expect column_count(crossings_of("0v 1v 3v")) == 2 and column_count([]) == 0
+}
+
 test "a loop that lies on another line slides off it" {
   expect pulls_to("", "") and pulls_to("0v 0^", "") and pulls_to("3^ 3v", "")
   expect pulls_to("0v 1^ 2v 2^ 1v 0^", "")
