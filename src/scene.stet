@@ -1,0 +1,163 @@
+// Paints a beach: the dunes, the sand, the sea, the boats with their lines, and the fisher.
+import extra/tui { Color, Frame, Style }
+import ./beach { Beach }
+import ./boats { Boat }
+import ./ropes_picture
+import ./tangle { Heading, Row }
+
+// `facing` is the way that the fisher is about to carry a line. `widest` is the number of columns
+// of crossings to make room for, which shouldn't change during play, or the picture would jump.
+// `swell` counts up as the waves roll.
+pub data Scene { beach: Beach, facing: Heading?, widest: Size, swell: Size }
+
+// The boats are on the left of the lines, and the fisher and the tide's countdown on the right.
+const boats_width = 11
+const ends_width = 11
+const longest_line = 104
+
+// A row's sand darkens, and its countdown turns red, when it has this many minutes left.
+const warning_minutes = 5
+
+// The rows of boats, and a line each for the dunes, the first mast and the sea.
+pub fn height_for(rows: Size) -> Int { 2 * rows + 3 }
+
+table Ground | color: u8 | texture: u8 {
+  dunes      | 187       | 64
+  sand       | 230       | 187
+  wet_sand   | 223       | 180
+  surf       | 117       | 231
+  sea        | 25        | 75
+}
+
+// Where the beach lies in its frame. `top` is the line that row 0 is on.
+data Layout { left: Int, top: Int, line_width: Size }
+
+fn Layout.ends(self) -> Int { @left + boats_width + @line_width }
+
+pub fn paint(edit frame: Frame, scene: Scene) {
+  rows = scene.beach.moorings.rows()
+  line_width = (frame.columns - boats_width - ends_width).clamp(0, longest_line)
+  layout = Layout {
+    left: (frame.columns - boats_width - line_width - ends_width) / 2,
+    top: 2 + (frame.rows - height_for(rows)) / 2,
+    line_width,
+  }
+
+  for y in 0..frame.rows { paint_ground(edit frame, scene, layout, y) }
+  paint_lines(edit frame, scene, layout)
+  for row in 0..rows {
+    paint_boat(edit frame, scene, layout, row)
+    paint_countdown(edit frame, scene, layout, row)
+  }
+
+  paint_fisher(edit frame, scene, layout)
+}
+
+// Row r is at `down` 2r. The gap above a row gets wet with it, and has the surf once it's flooded.
+fn ground_at(beach: Beach, down: Int) -> Ground {
+  if down < -1 { return :dunes }
+  rows = beach.moorings.rows()
+  waterline = 2 * beach.tide.floods_at.count(minute => minute > beach.minute) - 1
+  is_out = not beach.is_flooded(rows - 1)
+  surf = if is_out and beach.minutes_left(rows - 1) > warning_minutes {
+    waterline + 1
+  } else {
+    waterline
+  }
+
+  if down >= surf {
+    return if down == surf { :surf } else { :sea }
+  }
+
+  row = min((down + 1) / 2, rows - 1)
+  if beach.minutes_left(row) <= warning_minutes { :wet_sand } else { :sand }
+}
+
+// Writes on the ground in this color, or in white where that wouldn't show under the sea.
+fn put(edit frame: Frame, scene: Scene, layout: Layout, x: Int, down: Int, text: Str, color: u8) {
+  ground = ground_at(scene.beach, down)
+  ink = Color.numbered(if ground is :sea { 231 } else { color })
+  frame.put(x, layout.top + down, text, Style {
+    color: ink,
+    background: :numbered(ground.color),
+    bold: true,
+  })
+}
+
+fn paint_ground(edit frame: Frame, scene: Scene, layout: Layout, y: Int) {
+  down = y - layout.top
+  ground = ground_at(scene.beach, down)
+  var text = ""
+  for x in 0..frame.columns {
+    scatter = (x * x * 7 + x * y * 13 + y * y * 29 + x * 3) % 47
+    text.add(match ground {
+      :dunes => if scatter < 5 { "\"" } else if scatter < 9 { "," } else { " " }
+      :sand | :wet_sand => " "
+      :surf => if (x + scene.swell) % 9 < 6 { "~" } else { " " }
+      :sea => if (x + y * y * 5 + scene.swell * (if y % 2 == 0 { 1 } else { 16 })) % 17 < 2 {
+        "~"
+      } else {
+        " "
+      }
+    })
+  }
+
+  frame.put(0, y, text, Style {
+    color: :numbered(ground.texture),
+    background: :numbered(ground.color),
+  })
+}
+
+fn paint_lines(edit frame: Frame, scene: Scene, layout: Layout) {
+  ropes = scene.beach.moorings
+  scale = ropes_picture.scale_for(scene.widest, layout.line_width)
+  for stroke in ropes_picture.strokes(ropes, layout.line_width, scale) {
+    x = layout.left + boats_width + stroke.x
+    put(edit frame, scene, layout, x, stroke.y, "{stroke.glyph}", Boat.in_row(stroke.line).paint)
+  }
+
+  for row, is_coiled in ropes.is_coiled {
+    if is_coiled { continue }
+    end = if ropes.is_carrying and row == ropes.fisher { "──●" } else { "●" }
+    owner = Boat.in_row(tangle.line_ending_in(ropes.crossings, row))
+    put(edit frame, scene, layout, layout.ends(), 2 * row, end, owner.paint)
+  }
+}
+
+fn paint_boat(edit frame: Frame, scene: Scene, layout: Layout, row: Row) {
+  boat = Boat.in_row(row)
+  hull = Style { color: :numbered(231), background: :numbered(boat.paint), bold: true }
+  put(edit frame, scene, layout, layout.left + 1, 2 * row, "◥        ◤", boat.paint)
+  frame.put(layout.left + 2, layout.top + 2 * row, " {boat.title}".pad_end(8), hull)
+
+  // A boat whose line is coiled hoists its sail.
+  is_saved = scene.beach.moorings.is_coiled[row]
+  put(
+    edit frame,
+    scene,
+    layout,
+    layout.left + 5,
+    2 * row - 1,
+    if is_saved { "◢│◣" } else { " │" },
+    boat.paint,
+  )
+  if is_saved {
+    put(edit frame, scene, layout, layout.left + boats_width, 2 * row, "(@)", boat.paint)
+  }
+}
+
+fn paint_countdown(edit frame: Frame, scene: Scene, layout: Layout, row: Row) {
+  if scene.beach.moorings.is_coiled[row] { return }
+  left = scene.beach.minutes_left(row)
+  text = if left > 0 { "{left}m" } else { "lost" }
+  color: u8 = if left <= warning_minutes { 160 } else { 240 }
+  put(edit frame, scene, layout, layout.ends() + 6, 2 * row, text.pad_start(4), color)
+}
+
+fn paint_fisher(edit frame: Frame, scene: Scene, layout: Layout) {
+  (x, down) = (layout.ends() + 3, 2 * scene.beach.moorings.fisher)
+  oilskin = Style { color: :numbered(16), background: :numbered(220), bold: true }
+  frame.put(x, layout.top + down, "☺ ", oilskin)
+  if scene.facing is :up { put(edit frame, scene, layout, x, down - 1, "▲", 16) }
+  if scene.facing is :down { put(edit frame, scene, layout, x, down + 1, "▼", 16) }
+}

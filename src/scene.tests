@@ -1,0 +1,45 @@
+import ./beach { Tide }
+import ./moorings { Moorings, Move }
+import ./storm { Level, Seed }
+
+fn painted(beach: Beach, size: (Int, Int)) -> Text {
+  var frame = Frame.new(size)
+  paint(edit frame, Scene { beach, facing: none, widest: storm.max_columns, swell: 0 })
+  frame.text()
+}
+
+fn line_of(boat: Str, text: Str) -> Text {
+  text.lines().first_where(line => line.contains(boat)) else panic("{boat} isn't shown")
+}
+
+fn after(moves: [Move]) -> Beach {
+  var played = Beach.new(Moorings.new(3), Tide.new([20, 5, 4]))
+  for move in moves { played.play(move) }
+  played
+}
+
+test "each row shows its boat, its end and the minutes that it has left" {
+  text = painted(after([:walk(:down)]), (40, 9))
+  expect line_of("Puffin", text) == " ◥ Puffin ◤──────────────────●      19m"
+  expect line_of("Petrel", text) == " ◥ Petrel ◤──────────────────●  ☺    4m"
+}
+
+test "the sea covers a row just when its time runs out" {
+  moves: List<Move> = [:walk(:down), :walk(:down), :coil, :walk(:up), :walk(:up)]
+  expect ground_at(after(moves[..3]), 4) is :wet_sand
+  expect ground_at(after(moves[..4]), 4) is :sea and ground_at(after(moves[..4]), 2) is :wet_sand
+  expect ground_at(after(moves), 2) is :sea and ground_at(after(moves), 0) is :sand
+
+  text = painted(after(moves), (40, 9))
+  expect line_of("Eider", text).contains("(@)") and line_of("Petrel", text).contains("lost")
+}
+
+test "a new tangle shows whole in 80 columns" (level: Level, seed: Seed) {
+  start = storm.puzzle(level, seed).start
+  text = painted(start, (80, height_for(level.lines)))
+  expect not text.contains("{ropes_picture.cut_mark}") and text.count("●") == level.lines
+}
+
+test "any frame can be painted" (columns: u8, rows: u8) {
+  expect painted(after([]), (columns, rows)) succeeds
+}
