@@ -1,0 +1,52 @@
+// What the game says to the player below the beach.
+import ./app { App, News }
+import ./boats { Boat }
+import ./moorings { Refusal }
+import ./tangle { Row }
+
+table refusal_text(refusal: Refusal) -> Str {
+  :off_the_beach    => "There's no line beyond this one."
+  :hands_full       => "Put that end down first."
+  :hands_empty      => "Pick up an end first, with Space."
+  :no_line_here     => "This row's line is already coiled."
+  :no_line_to_cross => "There's no line to cross that way."
+  :nothing_slides   => "You lean on the lines, but every crossing holds."
+  :still_crossed    => "That line is still crossed. Undo its crossings and pull tight first."
+  :in_the_water     => "That row is under water."
+  :beach_is_over    => "There's no more to do on this beach."
+}
+
+fn news_text(news: News) -> Text {
+  match news {
+    :refused(refusal) => refusal_text(refusal)
+    :slid_free(count) => "You haul, and {count} crossings slide free."
+    :coiled(row) => "{Boat.in_row(row).title}'s line is coiled and aboard."
+  }
+}
+
+// Says what has just happened.
+pub fn report(app: App) -> Text {
+  match app.beach.outcome() {
+    :saved => "Every line is coiled, in {app.beach.minute} minutes!"
+    :adrift(row) => "The tide has reached {Boat.in_row(row).title}'s line, and she's adrift."
+    :unfinished => if app.news is some(news) { news_text(news) } else { "" }
+  }
+}
+
+// Says what can be done next.
+pub fn prompt(app: App) -> Text {
+  if app.beach.outcome() is not :unfinished { return "" }
+  ropes = app.beach.moorings
+  if ropes.is_coiled[ropes.fisher] { return "Walk on to another line." }
+  here = end_in(app, ropes.fisher)
+  if ropes.is_clear(ropes.fisher) { return "{here}'s line is clear. Press c to coil it." }
+  if app.facing() is some(heading) and ropes.next_row(heading) is some(row) {
+    return "Carry {here}'s line {heading} across {end_in(app, row)}'s: o steps over, u ducks under."
+  }
+
+  "The end of {here}'s line is at your feet. Space picks it up."
+}
+
+fn end_in(app: App, row: Row) -> Str {
+  Boat.in_row(tangle.line_ending_in(app.beach.moorings.crossings, row)).title
+}
