@@ -6,18 +6,19 @@ import ./beach { Beach, Tide }
 import ./moorings { LineCount, Moorings, Move, Pass }
 import ./tangle { Crossing, Heading, Row }
 
-// Each line but the first adds `crossings_per_line`. The tide leaves `spare_minutes` more than the
-// reversal takes, and `spare_percent` of that time on top.
+// Each line adds `crossings_per_line`, or fewer near the top, where it has little to cross. The
+// tide leaves `spare_minutes` more than the reversal takes, and `spare_percent` of that time on
+// top.
 pub table Level | title: Str | lines: LineCount | crossings_per_line: Size | spare_minutes: Size
     | spare_percent: Size {
   breeze    | "Fresh Breeze"  | 2 | 2 | 12 | 100
   squall    | "Squall"        | 3 | 2 | 6  | 60
-  near      | "Near Gale"     | 4 | 2 | 4  | 40
-  gale      | "Gale"          | 5 | 2 | 3  | 30
-  severe    | "Severe Gale"   | 5 | 3 | 3  | 20
-  storm     | "Whole Storm"   | 6 | 3 | 2  | 12
-  violent   | "Violent Storm" | 7 | 3 | 2  | 6
-  hurricane | "Hurricane"     | 7 | 4 | 1  | 0
+  near_gale | "Near Gale"     | 4 | 2 | 3  | 30
+  gale      | "Gale"          | 5 | 2 | 2  | 25
+  severe    | "Severe Gale"   | 5 | 3 | 2  | 10
+  storm     | "Whole Storm"   | 6 | 3 | 1  | 5
+  violent   | "Violent Storm" | 7 | 3 | 1  | 5
+  hurricane | "Hurricane"     | 7 | 4 | 2  | 2
 }
 
 pub type Seed = u32
@@ -60,7 +61,7 @@ fn blow(level: Level, edit rng: Rng) -> Storm {
   for lowest in 1..level.lines {
     storm.walk_to(lowest)
     storm.undoing.extend([:coil, :pull])
-    storm.tangle_in(lowest, level.crossings_per_line, edit rng)
+    storm.tangle_in(lowest, min(level.crossings_per_line, lowest + 1), edit rng)
   }
 
   // The fisher comes down from the dunes, past the crossings that can wait.
@@ -68,20 +69,31 @@ fn blow(level: Level, edit rng: Rng) -> Storm {
   storm
 }
 
-// Adds crossings that all have to be undone before the line in row `lowest` is free.
+// Adds crossings that the line in row `lowest` is caught behind. Each is made with an end that has
+// been in one of them, so none of this work could wait until that line is coiled.
 fn Storm.tangle_in(edit self, lowest: Row, count: Size, edit rng: Rng) {
-  var highest = lowest, heading = Heading.up
+  var highest = lowest
   for _ in 0..count {
-    // A long walk with one end is quick to undo, so the storm mostly keeps hold and keeps going.
-    if rng.chance(0.35) { @walk_to(Row(rng.between(highest, lowest))) }
-    if rng.chance(0.25) { heading = heading.opposite() }
-    if @moorings.fisher == lowest { heading = :up }
-    if @moorings.fisher == 0 { heading = :down }
+    var choices = List<(Row, Heading)>()
+    for row in highest..=lowest {
+      if row > 0 { choices.push((row, :up)) }
+      if row < lowest { choices.push((row, :down)) }
+    }
 
+    weights = choices.map(((row, heading)) => @appeal(row, heading))
+    (row, heading) = choices[rng.weighted(weights) else panic("the lowest end can always go up")]
+    if row != @moorings.fisher { @walk_to(row) }
     if not @moorings.is_carrying { @play(:pick_up) }
     @cross_tightly(heading, if rng.chance(0.5) { :over } else { :under })
     highest = min(highest, @moorings.fisher)
   }
+}
+
+// A long walk with one end is a pleasure to undo, and twisting the same two lines again is dull.
+fn Storm.appeal(self, row: Row, heading: Heading) -> F64 {
+  gap = if heading is :down { row } else { row - 1 }
+  if @moorings.crossings.last()?.gap == gap { return 1.0 }
+  8.0 / F64(1 + (row - @moorings.fisher).abs())
 }
 
 // Passes on the other side if `wanted` would make a crossing that a pull removes.

@@ -7,7 +7,7 @@ test "reversing any storm saves every boat" (level: Level, seed: Seed) {
 
 test "every line starts out caught, in a tangle that's already tight" (level: Level, seed: Seed) {
   ropes = puzzle(level, seed).start.moorings
-  expect ropes.crossings.size == (level.lines - 1) * level.crossings_per_line
+  expect ropes.crossings.size == [2, 4, 6, 8, 11, 14, 17, 21][Int(level)]
   expect tangle.tightened(ropes.crossings) == ropes.crossings
   for row in 0..level.lines { expect not ropes.is_clear(row) }
 }
