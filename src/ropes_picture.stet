@@ -23,8 +23,12 @@ pub table Scale | reach: Int {
 
 fn Scale.column_width(self) -> Int { 2 * @reach + 2 }
 
+pub fn width_for(column_count: Size, scale: Scale) -> Size {
+  column_count * scale.column_width() + 1
+}
+
 pub fn scale_for(column_count: Size, width: Size) -> Scale {
-  if column_count * Scale.roomy.column_width() < width { :roomy } else { :compact }
+  if width_for(column_count, :roomy) <= width { :roomy } else { :compact }
 }
 
 // Returns the strokes of every line that isn't coiled, each `width` long. If the crossings don't

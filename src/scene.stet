@@ -13,7 +13,6 @@ pub data Scene { beach: Beach, facing: Heading?, widest: Size, swell: Size }
 // The boats are on the left of the lines, and the fisher and the tide's countdown on the right.
 const boats_width = 11
 const ends_width = 11
-const longest_line = 104
 
 // A row's sand darkens, and its countdown turns red, when it has this many minutes left.
 const warning_minutes = 5
@@ -36,7 +35,8 @@ fn Layout.ends(self) -> Int { @left + boats_width + @line_width }
 
 pub fn paint(edit frame: Frame, scene: Scene) {
   rows = scene.beach.moorings.rows()
-  line_width = (frame.columns - boats_width - ends_width).clamp(0, longest_line)
+  room = max(frame.columns - boats_width - ends_width, 0)
+  line_width = min(room, ropes_picture.width_for(scene.widest, :roomy))
   layout = Layout {
     left: (frame.columns - boats_width - line_width - ends_width) / 2,
     top: 2 + (frame.rows - height_for(rows)) / 2,
@@ -138,7 +138,7 @@ fn paint_boat(edit frame: Frame, scene: Scene, layout: Layout, row: Row) {
     layout,
     layout.left + 5,
     2 * row - 1,
-    if is_saved { "◢│◣" } else { " │" },
+    if is_saved { "◢│◣" } else { " ╷" },
     boat.paint,
   )
   if is_saved {

@@ -40,6 +40,10 @@ test "a new tangle shows whole in 80 columns" (level: Level, seed: Seed) {
   expect not text.contains("{ropes_picture.cut_mark}") and text.count("●") == level.lines
 }
 
+test "a wide frame doesn't put the ends far from the crossings" {
+  expect line_of("Puffin", painted(after([]), (250, 9))).count("─") == 85
+}
+
 test "any frame can be painted" (columns: u8, rows: u8) {
   expect painted(after([]), (columns, rows)) succeeds
 }
