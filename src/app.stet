@@ -5,7 +5,7 @@ import ./storm { Level, Puzzle, Seed }
 import ./tangle { Heading, Row }
 
 // What the last thing that the player did came to, if that isn't plain from the picture.
-pub type News = refused(Refusal) | slid_free(Size) | coiled(Row)
+pub type News = refused(Refusal) | slid_free(Size) | coiled(Row) | nothing_to_take_back
 
 pub type App {
   pub readonly level: Level,
@@ -14,6 +14,8 @@ pub type App {
   pub readonly beach: Beach,
   pub readonly news: News? = none,
   heading: Heading = :down,
+  // The beach before each move that took time, so the tide limits how many there are.
+  past: List<Beach> = [],
 }
 
 pub fn App.new(level: Level, seed: Seed) -> App {
@@ -61,4 +63,24 @@ pub fn App.play(edit self, move: Move) {
     :coil => :coiled(before.moorings.fisher)
     :walk(_) | :cross(_, _) | :pick_up | :put_down => none
   }
+
+  if @beach.minute > before.minute { @past.push(before) }
+}
+
+// Turns the clock back by one minute.
+pub fn App.take_back(edit self) {
+  @news = none
+  if @past.pop() is some(earlier) { @beach = earlier } else { @news = :nothing_to_take_back }
+}
+
+pub fn App.restart(edit self) { self = App.new(@level, @seed) }
+
+pub fn App.new_storm(edit self) { self = App.new(@level, @seed +% 1) }
+
+pub fn App.next_level(self) -> Level? { Level.all.get(Int(@level) + 1) }
+
+// Goes on from a beach that has been saved. After the last, there's always another hurricane.
+pub fn App.go_on(edit self) {
+  if @beach.outcome() is not :saved { return }
+  if @next_level() is some(level) { self = App.new(level, @seed) } else { @new_storm() }
 }

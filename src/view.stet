@@ -42,6 +42,10 @@ fn handle_keys(edit app: App) {
   if is_typed('u') { app.cross(:under) }
   if is_typed('p') { app.play(:pull) }
   if is_typed('c') { app.play(:coil) }
+  if is_typed('z') or ui.is_pressed(:backspace) { app.take_back() }
+  if is_typed('r') { app.restart() }
+  if is_typed('n') { app.new_storm() }
+  if ui.is_pressed(:enter) { app.go_on() }
 }
 
 fn show_beach(app: App) {
@@ -73,7 +77,7 @@ fn show_beach(app: App) {
     ("p", "pull tight"),
     ("c", "coil"),
   ])
-  show_keys([("q", "quit")])
+  show_keys([("z", "take back"), ("r", "restart"), ("n", "new tangle"), ("q", "quit")])
 }
 
 fn show_keys(keys: [(Str, Str)]) {

@@ -61,3 +61,44 @@ test "a terminal that's too small is told so, and the game waits" {
   expect type_into(edit app, "j", each((79, 24), (80, 21))).contains("80 by 22")
   expect app.beach.minute == 0
 }
+
+test "Enter leads through all eight beaches, but only from one that's saved" {
+  var app = App.new(:breeze, 5)
+  for level in Level.all {
+    _ = type_into(edit app, "\r")
+    expect app.level == level and app.seed == 5
+    expect type_into(edit app, winning_keys(app)).contains("matches the old fisher")
+    _ = type_into(edit app, "\r")
+  }
+
+  expect app.level is :hurricane and app.seed == 6 and app.beach.minute == 0
+}
+
+test "z takes back a minute at a time, even the one that lost a boat" {
+  var app = App.new(:gale, 1)
+  _ = type_into(edit app, " o " + "jk".repeat(20))
+  minutes = app.beach.minute
+  _ = type_into(edit app, "z")
+  expect app.beach.outcome() is :unfinished and app.beach.minute == minutes - 1
+  expect type_into(edit app, "z".repeat(minutes)).contains("no move to take back")
+  expect app.beach.moorings.crossings == app.puzzle.start.moorings.crossings
+}
+
+test "r brings back the same tangle, and n another" {
+  var app = App.new(:hurricane, each(1, Seed.max_value()))
+  start = copy app.beach
+  _ = type_into(edit app, " ooprz")
+  expect app.beach == start
+  _ = type_into(edit app, "n")
+  expect app.beach != start and app.level is :hurricane
+}
+
+test "whatever is typed, r starts a beach that can be won" (level: Level, choices: List<u8>) {
+  keys = "jjk  oouupczrn\r"
+  var app = App.new(level, 3)
+  typed = choices.first_items(60).map(choice => keys[choice % keys.size..][..1]).join("")
+  expect not type_into(edit app, typed).contains("…")
+  _ = type_into(edit app, "r")
+  _ = type_into(edit app, winning_keys(app))
+  expect app.beach.outcome() is :saved
+}

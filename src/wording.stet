@@ -1,5 +1,6 @@
 // What the game says to the player below the beach.
 import ./app { App, News }
+import ./beach
 import ./boats { Boat }
 import ./moorings { Refusal }
 import ./tangle { Row }
@@ -21,21 +22,41 @@ fn news_text(news: News) -> Text {
     :refused(refusal) => refusal_text(refusal)
     :slid_free(count) => "You haul, and {count} crossings slide free."
     :coiled(row) => "{Boat.in_row(row).title}'s line is coiled and aboard."
+    :nothing_to_take_back => "There's no move to take back."
   }
 }
 
 // Says what has just happened.
 pub fn report(app: App) -> Text {
   match app.beach.outcome() {
-    :saved => "Every line is coiled, in {app.beach.minute} minutes!"
+    :saved => "Every line is coiled, in {app.beach.minute} minutes! {verdict(app)}"
     :adrift(row) => "The tide has reached {Boat.in_row(row).title}'s line, and she's adrift."
     :unfinished => if app.news is some(news) { news_text(news) } else { "" }
   }
 }
 
+fn verdict(app: App) -> Text {
+  par = app.puzzle.solution.sum(move => beach.minutes_for(move))
+  if app.beach.minute < par { return "That beats the old fisher's {par}." }
+  if app.beach.minute == par {
+    "That matches the old fisher."
+  } else {
+    "The old fisher needs {par}."
+  }
+}
+
 // Says what can be done next.
 pub fn prompt(app: App) -> Text {
-  if app.beach.outcome() is not :unfinished { return "" }
+  match app.beach.outcome() {
+    :saved if app.next_level() is none =>
+      "You've weathered them all. Enter brings another hurricane."
+    :saved => "Press Enter for the next beach."
+    :adrift(_) => "Press z to take a move back, or r to start this beach again."
+    :unfinished => next_step(app)
+  }
+}
+
+fn next_step(app: App) -> Text {
   ropes = app.beach.moorings
   if ropes.is_coiled[ropes.fisher] { return "Walk on to another line." }
   here = end_in(app, ropes.fisher)
