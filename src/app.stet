@@ -7,12 +7,16 @@ import ./tangle { Heading, Row }
 // What the last thing that the player did came to, if that isn't plain from the picture.
 pub type News = refused(Refusal) | slid_free(Size) | coiled(Row) | nothing_to_take_back
 
+// The puzzle's own solution, being shown on a beach apart from the player's.
+pub data Replay { beach: Beach, moves_made: Size }
+
 pub type App {
   pub readonly level: Level,
   pub readonly seed: Seed,
   pub readonly puzzle: Puzzle,
   pub readonly beach: Beach,
   pub readonly news: News? = none,
+  pub readonly replay: Replay? = none,
   heading: Heading = :down,
   // The beach before each move that took time, so the tide limits how many there are.
   past: List<Beach> = [],
@@ -83,4 +87,18 @@ pub fn App.next_level(self) -> Level? { Level.all.get(Int(@level) + 1) }
 pub fn App.go_on(edit self) {
   if @beach.outcome() is not :saved { return }
   if @next_level() is some(level) { self = App.new(level, @seed) } else { @new_storm() }
+}
+
+pub fn App.start_replay(edit self) { @replay = Replay { beach: @puzzle.start, moves_made: 0 } }
+
+pub fn App.stop_replay(edit self) { @replay = none }
+
+// Returns the move that the replay will make next, or none if it's over or there isn't one.
+pub fn App.next_in_replay(self) -> Move? { @puzzle.solution.get(try @replay?.moves_made) }
+
+pub fn App.advance_replay(edit self) {
+  move = @next_in_replay() else return
+  edit replay = @replay else return
+  replay.beach.play(move) catch _ { panic("a puzzle's solution was checked when it was made") }
+  replay.moves_made += 1
 }

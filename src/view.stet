@@ -9,6 +9,7 @@ import ./wording
 
 const min_columns = 80
 const wave_period = 400ms
+const replay_period = 700ms
 
 // The title, the report, the prompt and two lines of keys.
 const text_rows = 5
@@ -27,7 +28,7 @@ pub fn show(edit app: App) {
       )
     }
 
-    handle_keys(edit app)
+    if app.replay is none { handle_keys(edit app) } else { run_replay(edit app) }
     show_beach(app)
   })
 }
@@ -46,21 +47,28 @@ fn handle_keys(edit app: App) {
   if is_typed('r') { app.restart() }
   if is_typed('n') { app.new_storm() }
   if ui.is_pressed(:enter) { app.go_on() }
+  if is_typed('s') { app.start_replay() }
+}
+
+fn run_replay(edit app: App) {
+  if ui.every("replay", replay_period) { app.advance_replay() }
+  if is_typed('s') or ui.is_pressed(:escape) { app.stop_replay() }
 }
 
 fn show_beach(app: App) {
+  beach = if app.replay is some(replay) { replay.beach } else { app.beach }
   ui.row(() => {
     ui.label(" Over and Under ", style: Style { bold: true })
     ui.label(" Beach {Int(app.level) + 1} of {Level.all.size}: after the {app.level.title}")
     ui.spacer()
-    ui.label("seed {app.seed}  minute {app.beach.minute} ")
+    ui.label("seed {app.seed}  minute {beach.minute} ")
   })
 
   // The timer's only job is to make the view run again, so that the waves roll.
   _ = ui.every("waves", wave_period)
   picture = Scene {
-    beach: app.beach,
-    facing: app.facing(),
+    beach,
+    facing: facing_shown(app),
     widest: tangle.column_count(app.puzzle.start.moorings.crossings) + working_columns,
     swell: ui.elapsed().ms() / wave_period.ms(),
   }
@@ -77,7 +85,18 @@ fn show_beach(app: App) {
     ("p", "pull tight"),
     ("c", "coil"),
   ])
-  show_keys([("z", "take back"), ("r", "restart"), ("n", "new tangle"), ("q", "quit")])
+  show_keys([
+    ("z", "take back"),
+    ("r", "restart"),
+    ("n", "new tangle"),
+    ("s", "show me"),
+    ("q", "quit"),
+  ])
+}
+
+fn facing_shown(app: App) -> tangle.Heading? {
+  if app.replay is none { return app.facing() }
+  if app.next_in_replay() is some(:cross(heading, _)) { heading } else { none }
 }
 
 fn show_keys(keys: [(Str, Str)]) {

@@ -102,3 +102,18 @@ test "whatever is typed, r starts a beach that can be won" (level: Level, choice
   _ = type_into(edit app, winning_keys(app))
   expect app.beach.outcome() is :saved
 }
+
+test "s shows the solution, and leaves the player's own work as it was" {
+  var app = App.new(:gale, 1), session = ui.Session.new((80, 24)), screen = ""
+  _ = type_into(edit app, " o")
+  own = copy app.beach
+  session.send_keys("sou")
+  for _ in 0..=app.puzzle.solution.size + 1 {
+    frame = session.render((edit provider) => with ui.View = edit provider { show(edit app) })
+    screen = frame.text()
+    session.advance(replay_period)
+  }
+
+  expect screen.contains("has saved every boat") and screen.count("(@)") == 5
+  expect type_into(edit app, "s").contains("minute 1") and app.beach == own
+}

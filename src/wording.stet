@@ -2,7 +2,7 @@
 import ./app { App, News }
 import ./beach
 import ./boats { Boat }
-import ./moorings { Refusal }
+import ./moorings { Move, Refusal }
 import ./tangle { Row }
 
 table refusal_text(refusal: Refusal) -> Str {
@@ -28,10 +28,24 @@ fn news_text(news: News) -> Text {
 
 // Says what has just happened.
 pub fn report(app: App) -> Text {
+  if app.replay is not none { return "The old fisher {narration(app.next_in_replay())}." }
   match app.beach.outcome() {
     :saved => "Every line is coiled, in {app.beach.minute} minutes! {verdict(app)}"
     :adrift(row) => "The tide has reached {Boat.in_row(row).title}'s line, and she's adrift."
     :unfinished => if app.news is some(news) { news_text(news) } else { "" }
+  }
+}
+
+fn narration(move: Move?) -> Text {
+  next = move else return "has saved every boat"
+  match next {
+    :walk(heading) => "walks {heading} the beach"
+    :pick_up => "picks up an end"
+    :put_down => "puts it down"
+    :cross(_, :over) => "steps over"
+    :cross(_, :under) => "ducks under"
+    :pull => "pulls tight"
+    :coil => "coils a line"
   }
 }
 
@@ -47,6 +61,7 @@ fn verdict(app: App) -> Text {
 
 // Says what can be done next.
 pub fn prompt(app: App) -> Text {
+  if app.replay is not none { return "Press s to go back to your own work." }
   match app.beach.outcome() {
     :saved if app.next_level() is none =>
       "You've weathered them all. Enter brings another hurricane."
