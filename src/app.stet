@@ -17,6 +17,7 @@ pub type App {
   pub readonly beach: Beach,
   pub readonly news: News? = none,
   pub readonly replay: Replay? = none,
+  pub is_help_open: Bool = false,
   heading: Heading = :down,
   // The beach before each move that took time, so the tide limits how many there are.
   past: List<Beach> = [],

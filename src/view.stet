@@ -2,6 +2,7 @@
 import extra/term_ui as ui
 import extra/tui { Style }
 import ./app { App }
+import ./help
 import ./scene { Scene }
 import ./storm { Level }
 import ./tangle
@@ -30,6 +31,7 @@ pub fn show(edit app: App) {
 
     if app.replay is none { handle_keys(edit app) } else { run_replay(edit app) }
     show_beach(app)
+    if app.is_help_open and help.show() { app.is_help_open = false }
   })
 }
 
@@ -48,6 +50,7 @@ fn handle_keys(edit app: App) {
   if is_typed('n') { app.new_storm() }
   if ui.is_pressed(:enter) { app.go_on() }
   if is_typed('s') { app.start_replay() }
+  if is_typed('?') { app.is_help_open = true }
 }
 
 fn run_replay(edit app: App) {
@@ -90,6 +93,7 @@ fn show_beach(app: App) {
     ("r", "restart"),
     ("n", "new tangle"),
     ("s", "show me"),
+    ("?", "help"),
     ("q", "quit"),
   ])
 }

@@ -117,3 +117,12 @@ test "s shows the solution, and leaves the player's own work as it was" {
   expect screen.contains("has saved every boat") and screen.count("(@)") == 5
   expect type_into(edit app, "s").contains("minute 1") and app.beach == own
 }
+
+test "the help fits the screen, and the game waits behind it" {
+  var app = App.new(:breeze, 1)
+  screen = type_into(edit app, "?j")
+  expect screen.contains("The storm has") and screen.contains("Press Enter")
+  expect app.beach.minute == 0
+  expect not type_into(edit app, each("\r", "?", " ") + "j").contains("The storm has")
+  expect app.beach.minute == 1
+}

@@ -28,8 +28,8 @@ fn main() {
   :started(child) = exec.start(program, options) else panic("it didn't start")
   terminal = Exec.stream(child, :input) else panic("it has no terminal")
   var screen = tui.Pane.new(80, 24, 0)
-  wait_for(terminal, edit screen, "minute 0")
-  terminal.add("j".bytes)
+  wait_for(terminal, edit screen, "Press Enter")
+  terminal.add("\rj".bytes)
   wait_for(terminal, edit screen, "minute 1")
   terminal.add("q".bytes)
 
