@@ -1,6 +1,7 @@
 // One beach being played: the moorings, and the tide that climbs toward them. Time is counted in
 // minutes, and passes only when the fisher moves.
 import ./moorings { Moorings, Move, Refusal }
+import ./rope_law { at_ends }
 import ./tangle { Row }
 
 pub type Outcome = unfinished | saved | adrift(Row)
@@ -57,6 +58,11 @@ pub fn Beach.play(edit self, move: Move) {
   claim @tide == old @tide
   claim if succeeds {
     @minute == old @minute + if move is :pick_up | :put_down { 0 } else { 1 }
+  }
+
+  // The tide itself leaves the tangle alone.
+  claim if move is not :cross(_, _) {
+    at_ends(@moorings.crossings) == at_ends((old @moorings).crossings)
   }
 
   // Nothing is rescued from under the water, and the fisher never has to work in it.
