@@ -14,3 +14,14 @@ SPEC.md is a short brief. These are the readings that were chosen, for the owner
 4. I can coil a line when it has no crossings left, and never before.
 5. Every tangle is made by moves that I could make, and reversing them saves every boat before the tide.
 6. The tide climbs row by row, and takes a boat only when the time shown for its row has run out. A move that's refused costs me nothing.
+
+## Other rules
+- A pull that would remove nothing is refused, so it costs no time.
+- An end can only be carried across another line, and not into a row whose line is coiled.
+- Nobody can walk into a flooded row. When the water reaches the fisher in an empty row, they step up one for free.
+- After a crossing the fisher keeps facing the same way, unless there's only a line to cross on the other side.
+- Every tangle starts tight, with every line crossed, and shows whole in 80 columns. If play makes it wider, the part nearest the boats is hidden behind `┄`.
+- In a terminal that's too small for the beach, the game says so and takes no key but q.
+- The help opens by itself when the game starts on the first beach.
+- After the eighth beach, Enter gives another of the same size. That and n add one to the seed.
+- Nothing is saved between runs.
