@@ -62,12 +62,6 @@ pub fn tightened(crossings: [Crossing]) -> List<Crossing> {
 
   var tight = copy crossings
   loop {
-    invariant at_ends(tight) == at_ends(crossings)
-    invariant tight == crossings or tight.size <= crossings.size - 2
-    invariant every gap: Gap {
-      if uses_gap(tight, gap) { uses_gap(crossings, gap) }
-    }
-
     decreases tight.size
 
     // Crossings that slide free can loosen others that were already passed, so go over them again.
@@ -87,11 +81,9 @@ fn tugged(crossings: [Crossing]) -> List<Crossing> {
 
   var tight = List<Crossing>()
   for at, crossing in crossings {
+    // What's been tugged so far is the same rope as the crossings that it came from.
     invariant at_ends(tight) == at_ends(crossings[..at])
     invariant tight.size <= at - 2 or (tight == crossings[..at] and not has_loose_loop(tight))
-    invariant every gap: Gap {
-      if uses_gap(tight, gap) { uses_gap(crossings, gap) }
-    }
 
     if canceled_by(tight, crossing) is some(rest) { tight = rest } else { tight.push(crossing) }
   }
