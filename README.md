@@ -34,11 +34,12 @@ Time passes only when you move, and each row shows how much it has left. On late
 - Carrying a line across another records one crossing, with the carried line on top just if you stepped over.
 - Pulling leaves a tangle that real rope could slide into, with every end where it was. So does every other move but crossing. "Could slide" means that the braid's Dynnikov coordinates are unchanged (src/rope_law.stet). That those tell all braids apart is a published theorem, which is taken on trust.
 - If you cross a line, come straight back on the same side and pull, you have no more crossings than before.
-- On dry sand, a line can be coiled when it has no crossings, and never before. No line is coiled once its row has flooded.
+- Leaving the tide aside, a line can be coiled when it has no crossings, and never before.
+- No line is coiled once its row has flooded.
 - A boat is adrift just when its row's time has run out with its line uncoiled. A step, a crossing, a pull and a coil take one minute each, and a move that's refused changes nothing.
 
 ## What's checked on every beach
 Before a tangle is shown, the reversal of the storm's moves is played against its tide, and has to save every boat. That this check always passes is only tested.
 
 ## What's only tested
-The picture, the keys, taking moves back, and that the order of work matters on later beaches. So is how much a pull finds: it slides loops past other lines, but isn't promised to reach the fewest crossings possible.
+The picture, the keys, taking moves back, that the tide lets every legal move on dry sand through unchanged, and that the order of work matters on later beaches. So is how much a pull finds: it slides loops past other lines, but isn't promised to reach the fewest crossings possible.
