@@ -39,11 +39,23 @@ pub spec fn uses_gap(crossings: [Crossing], gap: Int) -> Bool {
   any crossing in crossings { crossing.gap == gap }
 }
 
+spec fn share_a_row(a: Crossing, b: Crossing) -> Bool { a.gap - 1 <= b.gap <= a.gap + 1 }
+
+// If the same two lines make both crossings, the same one is on top each time.
+spec fn are_opposite(a: Crossing, b: Crossing) -> Bool { a.gap == b.gap and a.top != b.top }
+
+// `added` takes the two lines of an earlier crossing back on the same sides, and neither has been
+// crossed since. Other lines may have crossed each other any number of times in between.
+spec fn closes_loop(crossings: [Crossing], added: Crossing) -> Bool {
+  any first in 0..crossings.size {
+    are_opposite(crossings[first], added)
+      and every between in first + 1..crossings.size { not share_a_row(crossings[between], added) }
+  }
+}
+
 // Somewhere, a line crosses another and comes straight back on the same side of it.
 pub spec fn has_loose_loop(crossings: [Crossing]) -> Bool {
-  any at in 1..crossings.size {
-    crossings[at - 1].gap == crossings[at].gap and crossings[at - 1].top != crossings[at].top
-  }
+  any at in 0..crossings.size { closes_loop(crossings[..at], crossings[at]) }
 }
 
 // Returns what's left after the lines are pulled tight, with all of their ends held in place.
@@ -104,9 +116,7 @@ pub fn canceled_by(crossings: [Crossing], added: Crossing) -> List<Crossing>? {
     }
   }
 
-  claim if crossings.last() is some(end) and end.gap == added.gap and end.top != added.top {
-    result is not none
-  }
+  claim if closes_loop(crossings, added) { result is not none }
 
   decreases crossings.size
 
@@ -162,8 +172,16 @@ fn are_apart(a: Gap, b: Gap) -> Bool { (a - b).abs() >= 2 }
 
 // Returns the column that each crossing lies in, when all are pushed as near the boats as they go.
 pub fn columns(crossings: [Crossing]) -> List<Size> {
+  claim is_laid_out(crossings, result)
+
   var first_free: [Size; max_lines] = [0; max_lines], found = List<Size>()
-  for crossing in crossings {
+  for at, crossing in crossings {
+    invariant is_laid_out(crossings[..at], found)
+    invariant every done in 0..at {
+      found[done] < first_free[crossings[done].gap]
+        and found[done] < first_free[crossings[done].gap + 1]
+    }
+
     column = max(first_free[crossing.gap], first_free[crossing.gap + 1])
     found.push(column)
     first_free[crossing.gap] = column + 1
@@ -175,4 +193,32 @@ pub fn columns(crossings: [Crossing]) -> List<Size> {
 
 pub fn column_count(crossings: [Crossing]) -> Size {
   if columns(crossings).max() is some(last) { last + 1 } else { 0 }
+}
+
+// Along each row, the picture has the crossings in the order that the lines meet them.
+spec fn is_laid_out(crossings: [Crossing], column_of: [Size]) -> Bool {
+  column_of.size == crossings.size and every later in 0..crossings.size {
+    every earlier in 0..later {
+      if share_a_row(crossings[earlier], crossings[later]) { column_of[earlier] < column_of[later] }
+    }
+  }
+}
+
+// A loop that the player can see is one that a pull finds. That's two opposite crossings with
+// nothing drawn between them in either of their rows, wherever they are in the list.
+pub proof fn visible_loop_is_loose(crossings: [Crossing], left: Size, right: Size) {
+  require left < crossings.size, right < crossings.size
+  require are_opposite(crossings[left], crossings[right])
+
+  spec column_of = columns(crossings)
+  spec is_side_by_side = column_of[left] < column_of[right] and every other in 0..crossings.size {
+    if column_of[left] < column_of[other] < column_of[right] {
+      not share_a_row(crossings[other], crossings[right])
+    }
+  }
+
+  claim if is_side_by_side { has_loose_loop(crossings) }
+  prove if is_side_by_side {
+    left < right and closes_loop(crossings[..right], crossings[right])
+  }
 }

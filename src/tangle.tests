@@ -24,6 +24,16 @@ test "two lines that are hooked around each other hold" { expect pulls_to("0v 0v
 
 test "crossings cancel past those of other lines" { expect pulls_to("0v 2v 5^ 0^", "2v 5^") }
 
+test "a loop goes however many distant crossings are listed inside it" (
+  first: Crossing,
+  others: List<Crossing>,
+) {
+  distant = others.filter(other => other.gap < first.gap - 1 or other.gap > first.gap + 1)
+  before = [first] + distant + [Crossing { gap: first.gap, top: first.top.opposite() }]
+  expect columns(before).last() == 1
+  expect tightened(before) == tightened(distant)
+}
+
 test "a third line that's threaded through a loop holds it" {
   expect pulls_to("0v 1v 1v 0^", "0v 1v 1v 0^")
   expect pulls_to("0v 1v 0^", "0v 1v 0^")
