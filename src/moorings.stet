@@ -1,6 +1,7 @@
 // The lines on the sand, the fisher at their free ends, and the moves that the fisher can make.
 // There's no tide here, so a storm can make the same moves.
 import ./rope_law { at_ends }
+import ./slack
 import ./tangle { Crossing, Gap, Heading, Row, max_lines, uses_gap }
 
 pub type LineCount = Int where 2 <= it <= max_lines
@@ -81,7 +82,7 @@ pub fn Moorings.play(edit self, move: Move) {
 
   // No other move changes the tangle in a way that real rope couldn't.
   claim if move is not :cross(_, _) { at_ends(@crossings) == at_ends(old @crossings) }
-  claim if move is :pull and tangle.has_loose_loop(old @crossings) {
+  claim if move is :pull and slack.has_loose_loop(old @crossings) {
     succeeds and @crossings.size <= old @crossings.size - 2
   }
 

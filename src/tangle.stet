@@ -3,6 +3,9 @@
 // Lines lie along the rows of the beach, with row 0 at the top. Each is tied to a boat on the left,
 // and has a free end on the right. A tangle is the list of their crossings, from the boats outward.
 import ./rope_law { at_ends, past }
+import ./slack {
+  are_opposite, cancels, has_loose_loop, is_tight, is_walked_back, share_a_row, slid_out,
+}
 
 pub const max_lines = 7
 
@@ -39,41 +42,35 @@ pub spec fn uses_gap(crossings: [Crossing], gap: Int) -> Bool {
   any crossing in crossings { crossing.gap == gap }
 }
 
-spec fn share_a_row(a: Crossing, b: Crossing) -> Bool { a.gap - 1 <= b.gap <= a.gap + 1 }
-
-// If the same two lines make both crossings, the same one is on top each time.
-spec fn are_opposite(a: Crossing, b: Crossing) -> Bool { a.gap == b.gap and a.top != b.top }
-
-// `added` takes the two lines of an earlier crossing back on the same sides, and neither has been
-// crossed since. Other lines may have crossed each other any number of times in between.
-spec fn closes_loop(crossings: [Crossing], added: Crossing) -> Bool {
-  any first in 0..crossings.size {
-    are_opposite(crossings[first], added)
-      and every between in first + 1..crossings.size { not share_a_row(crossings[between], added) }
-  }
-}
-
-// Somewhere, a line crosses another and comes straight back on the same side of it.
-pub spec fn has_loose_loop(crossings: [Crossing]) -> Bool {
-  any at in 0..crossings.size { closes_loop(crossings[..at], crossings[at]) }
-}
-
 // Returns what's left after the lines are pulled tight, with all of their ends held in place.
 pub fn tightened(crossings: [Crossing]) -> List<Crossing> {
   // Real rope could slide from the one tangle to the other.
   claim at_ends(result) == at_ends(crossings)
 
   // A pull only ever helps, and leaves no loose loop behind.
-  claim result == crossings or result.size <= crossings.size - 2
+  claim if is_tight(crossings) { result == crossings } else { result.size <= crossings.size - 2 }
   claim every gap: Gap {
     if uses_gap(result, gap) { uses_gap(crossings, gap) }
   }
 
-  claim not has_loose_loop(result)
+  claim is_tight(result) and not has_loose_loop(result) by { slack.tight_has_no_loop(result) }
+
+  // Crossings that were walked back all go, and the rest stay just as they were.
+  claim every count: Size {
+    if is_walked_back(crossings, count) { result == crossings[..crossings.size - 2 * count] }
+  }
+
   claim terminates
 
   var tight = copy crossings
   loop {
+    invariant tight == crossings
+      or (not is_tight(crossings) and tight.size <= crossings.size - 2 and every count: Size {
+        if is_walked_back(crossings, count) {
+          tight == crossings[..crossings.size - 2 * count] and is_tight(tight)
+        }
+      })
+
     decreases tight.size
 
     // Crossings that slide free can loosen others that were already passed, so go over them again.
@@ -86,7 +83,15 @@ pub fn tightened(crossings: [Crossing]) -> List<Crossing> {
 // Tries once to cancel each crossing against those that are nearer the boats.
 fn tugged(crossings: [Crossing]) -> List<Crossing> {
   claim at_ends(result) == at_ends(crossings)
-  claim result.size <= crossings.size - 2 or (result == crossings and not has_loose_loop(result))
+  claim if is_tight(crossings) { result == crossings } else { result.size <= crossings.size - 2 }
+  claim every count: Size {
+    if is_walked_back(crossings, count) {
+      result == crossings[..crossings.size - 2 * count] and is_tight(result)
+    }
+  } by {
+    slack.tight_all_along(crossings[..crossings.size - count], crossings.size - 2 * count)
+  }
+
   claim every gap: Gap {
     if uses_gap(result, gap) { uses_gap(crossings, gap) }
   }
@@ -95,7 +100,29 @@ fn tugged(crossings: [Crossing]) -> List<Crossing> {
   for at, crossing in crossings {
     // What's been tugged so far is the same rope as the crossings that it came from.
     invariant at_ends(tight) == at_ends(crossings[..at])
-    invariant tight.size <= at - 2 or (tight == crossings[..at] and not has_loose_loop(tight))
+    invariant if is_tight(crossings[..at]) {
+      tight == crossings[..at]
+    } else {
+      tight.size <= at - 2
+    }
+
+    // It grows as far as where the fisher turned back, and then shrinks a crossing at a time.
+    invariant every count: Size {
+      if is_walked_back(crossings, count) {
+        tight == crossings[..min(at, 2 * (crossings.size - count) - at)]
+      }
+    }
+
+    prove every count: Size {
+      if is_walked_back(crossings, count) {
+        cancels(tight, crossing) == (at >= crossings.size - count)
+      }
+    } by {
+      slack.tight_all_along(
+        crossings[..crossings.size - count],
+        min(at + 1, crossings.size - count),
+      )
+    }
 
     if canceled_by(tight, crossing) is some(rest) { tight = rest } else { tight.push(crossing) }
   }
@@ -116,7 +143,10 @@ pub fn canceled_by(crossings: [Crossing], added: Crossing) -> List<Crossing>? {
     }
   }
 
-  claim if closes_loop(crossings, added) { result is not none }
+  claim (result is not none) == cancels(crossings, added)
+  claim if crossings.last() is some(end) and are_opposite(end, added) {
+    result is some(rest) and rest == crossings[..crossings.size - 1]
+  }
 
   decreases crossings.size
 
@@ -151,6 +181,7 @@ fn slide_out(crossings: [Crossing], gap: Gap) -> (List<Crossing>, Crossing)? {
     at_ends(crossings) == past(at_ends(others), found) and others.size == crossings.size - 1
   }
 
+  claim result == slid_out(crossings, gap)
   claim if result is some((_, found)) { found.gap == gap and uses_gap(crossings, gap) }
   claim if result is some((others, _)) {
     every other: Gap {
@@ -219,6 +250,6 @@ pub proof fn visible_loop_is_loose(crossings: [Crossing], left: Size, right: Siz
 
   claim if is_side_by_side { has_loose_loop(crossings) }
   prove if is_side_by_side {
-    left < right and closes_loop(crossings[..right], crossings[right])
+    left < right and slack.closes_loop(crossings[..right], crossings[right])
   }
 }

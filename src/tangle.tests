@@ -34,6 +34,14 @@ test "a loop goes however many distant crossings are listed inside it" (
   expect tightened(before) == tightened(distant)
 }
 
+test "walking back part of a tight tangle leaves just the rest" (drawn: List<Crossing>, count: u8) {
+  tight = tightened(drawn)
+  kept = max(tight.size - count, 0)
+  back =
+    tight[kept..].reversed().map(crossing => Crossing { ..crossing, top: crossing.top.opposite() })
+  expect tightened(tight + back) == tight[..kept]
+}
+
 test "a third line that's threaded through a loop holds it" {
   expect pulls_to("0v 1v 1v 0^", "0v 1v 1v 0^")
   expect pulls_to("0v 1v 0^", "0v 1v 0^")

@@ -1,0 +1,86 @@
+// How much a pull has to find. Only claims use this. What a pull may do at all is in rope_law.
+import ./tangle { Crossing, Gap }
+
+pub spec fn share_a_row(a: Crossing, b: Crossing) -> Bool { a.gap - 1 <= b.gap <= a.gap + 1 }
+
+// If the same two lines make both crossings, the same one is on top each time.
+pub spec fn are_opposite(a: Crossing, b: Crossing) -> Bool { a.gap == b.gap and a.top != b.top }
+
+// `added` takes the two lines of an earlier crossing back on the same sides, and neither has been
+// crossed since. Other lines may have crossed each other any number of times in between.
+pub spec fn closes_loop(crossings: [Crossing], added: Crossing) -> Bool {
+  any first in 0..crossings.size {
+    are_opposite(crossings[first], added)
+      and every between in first + 1..crossings.size { not share_a_row(crossings[between], added) }
+  }
+}
+
+// Somewhere, a line crosses another and comes straight back on the same side of it.
+pub spec fn has_loose_loop(crossings: [Crossing]) -> Bool {
+  any at in 0..crossings.size { closes_loop(crossings[..at], crossings[at]) }
+}
+
+// The last crossing of this gap and all the others, unless one of its lines is crossed further out.
+pub spec fn slid_out(crossings: [Crossing], gap: Gap) -> ([Crossing], Crossing)? {
+  claim if result is some((others, _)) { others.size == crossings.size - 1 }
+
+  last = crossings.last() else return none
+  earlier = crossings[..crossings.size - 1]
+  if last.gap == gap { return (earlier, last) }
+  if gap - 1 <= last.gap <= gap + 1 { return none }
+  (others, found) = slid_out(earlier, gap) else return none
+  (others + [last], found)
+}
+
+// `added` can be slid toward the boats until it closes a loop, past distant crossings and past any
+// line that isn't threaded between its two. This follows the search that a pull makes.
+pub spec fn cancels(crossings: [Crossing], added: Crossing) -> Bool {
+  decreases crossings.size
+
+  last = crossings.last() else return false
+  earlier = crossings[..crossings.size - 1]
+  if not share_a_row(last, added) { return cancels(earlier, added) }
+  if last.gap == added.gap { return last.top != added.top }
+  (before, first) = slid_out(earlier, added.gap) else return false
+  is_threaded = first.top == added.top and last.top != added.top
+  not is_threaded and cancels(before, Crossing { gap: last.gap, top: added.top })
+}
+
+// A pull would remove nothing.
+pub spec fn is_tight(crossings: [Crossing]) -> Bool {
+  last = crossings.last() else return true
+  earlier = crossings[..crossings.size - 1]
+  is_tight(earlier) and not cancels(earlier, last)
+}
+
+// The tangle was tight, and since then its last `count` crossings have been walked back, outermost
+// first, with no pull yet.
+pub spec fn is_walked_back(crossings: [Crossing], count: Int) -> Bool {
+  turn = crossings.size - count
+  0 <= count <= turn and is_tight(crossings[..turn]) and every at in turn..crossings.size {
+    are_opposite(crossings[2 * turn - 1 - at], crossings[at])
+  }
+}
+
+pub proof fn tight_all_along(crossings: [Crossing], at: Int) {
+  require is_tight(crossings), 0 <= at <= crossings.size
+  claim is_tight(crossings[..at])
+
+  if at < crossings.size { tight_all_along(crossings[..crossings.size - 1], at) }
+}
+
+proof fn loop_cancels(crossings: [Crossing], added: Crossing) {
+  claim if closes_loop(crossings, added) { cancels(crossings, added) }
+
+  if crossings.size > 0 { loop_cancels(crossings[..crossings.size - 1], added) }
+}
+
+pub proof fn tight_has_no_loop(crossings: [Crossing]) {
+  require is_tight(crossings)
+  claim not has_loose_loop(crossings)
+
+  prove every at in 0..crossings.size { not closes_loop(crossings[..at], crossings[at]) } by {
+    tight_all_along(crossings, at + 1)
+    loop_cancels(crossings[..at], crossings[at])
+  }
+}
