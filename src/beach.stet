@@ -1,6 +1,6 @@
 // One beach being played: the moorings, and the tide that climbs toward them. Time is counted in
 // minutes, and passes only when the fisher moves.
-import ./moorings { Moorings, Move, Refusal }
+import ./moorings { Moorings, Move, Refusal, lines_follow }
 import ./rope_law { at_ends }
 import ./tangle { Row }
 
@@ -33,7 +33,11 @@ pub table minutes_for(move: Move) -> Size {
 }
 
 // This many more moves can be made in the row, and the last of them may be the one that coils it.
-pub fn Beach.minutes_left(self, row: Row) -> Int { @tide.floods_at[row] - @minute }
+pub fn Beach.minutes_left(self, row: Row) -> Int {
+  claim @minute + result == @tide.floods_at[row]
+
+  @tide.floods_at[row] - @minute
+}
 
 pub fn Beach.is_flooded(self, row: Row) -> Bool { @minutes_left(row) <= 0 }
 
@@ -52,13 +56,31 @@ pub fn Beach.outcome(self) -> Outcome {
   if @is_flooded(Row(lowest)) { :adrift(Row(lowest)) } else { :unfinished }
 }
 
+// The tide forbids only walking into the water, and playing on when the beach is saved or lost.
+pub spec fn Beach.allows(self, move: Move) -> Bool {
+  @outcome() is :unfinished
+    and @moorings.allows(move)
+    and if move is :walk(_) { @minute < @tide.floods_at[@moorings.row_after(move)] }
+}
+
+// A move does just what it would with no tide, and takes its time. If that leaves the fisher in the
+// water with work still to do, they step up a row.
+pub spec fn follows(before: Beach, move: Move, after: Beach) -> Bool {
+  row = before.moorings.row_after(move)
+  is_chased = after.outcome() is :unfinished
+    and after.tide.floods_at.get(row) is some(flood)
+    and after.minute >= flood
+  lines_follow(before.moorings, move, after.moorings)
+    and after.moorings.fisher == (if is_chased { row - 1 } else { row })
+    and after.tide == before.tide
+    and after.minute == before.minute + if move is :pick_up | :put_down { 0 } else { 1 }
+}
+
 // Makes the move and lets its time pass, or fails with a Refusal.
 pub fn Beach.play(edit self, move: Move) {
-  claim if fails { self == old self }
-  claim @tide == old @tide
-  claim if succeeds {
-    @minute == old @minute + if move is :pick_up | :put_down { 0 } else { 1 }
-  }
+  claim succeeds == (old self).allows(move)
+  claim if fails { self == old self } else { follows(old self, move, self) }
+  claim never panics except ["deep recursion"]
 
   // The tide itself leaves the tangle alone.
   claim if move is not :cross(_, _) {
@@ -75,8 +97,8 @@ pub fn Beach.play(edit self, move: Move) {
   claim if (old self).outcome() is not :unfinished { fails }
   claim if succeeds
       and @outcome() is :unfinished
-      and not (old self).is_flooded((old @moorings).fisher) {
-    not @is_flooded(@moorings.fisher)
+      and old @minute < @tide.floods_at[(old @moorings).fisher] {
+    @minute < @tide.floods_at[@moorings.fisher]
   }
 
   if @outcome() is not :unfinished { fail Refusal.beach_is_over }

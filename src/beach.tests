@@ -34,3 +34,17 @@ test "whatever is played, the fisher works on dry sand" (moves: List<Move>) {
     if beach.outcome() is :unfinished { expect not beach.is_flooded(beach.moorings.fisher) }
   }
 }
+
+test "far from the water, moves do what they would with no tide, until the beach is saved" (
+  moves: List<Move>,
+) {
+  var beach = after([moves.size + 3, moves.size + 2, moves.size + 1], []), ropes = Moorings.new(3)
+  for move in moves {
+    beach.play(move) catch _ {}
+    if ropes.is_coiled.has(false) {
+      ropes.play(move) catch _ {}
+    }
+
+    expect beach.moorings == ropes
+  }
+}

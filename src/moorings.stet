@@ -1,7 +1,7 @@
 // The lines on the sand, the fisher at their free ends, and the moves that the fisher can make.
 // There's no tide here, so a storm can make the same moves.
 import ./rope_law { at_ends }
-import ./slack
+import ./slack { has_loose_loop, is_tight, is_walked_back }
 import ./tangle { Crossing, Gap, Heading, Row, max_lines, uses_gap }
 
 pub type LineCount = Int where 2 <= it <= max_lines
@@ -63,43 +63,93 @@ pub fn Moorings.is_clear(self, row: Row) -> Bool {
   not @crossings.any(crossing => crossing.touches(row))
 }
 
+spec fn Moorings.has_line_in(self, row: Int) -> Bool {
+  0 <= row < @is_coiled.size and not @is_coiled[row]
+}
+
+// The row that a move takes the fisher to.
+pub spec fn Moorings.row_after(self, move: Move) -> Int {
+  match move {
+    :walk(heading) | :cross(heading, _) => @fisher + if heading is :down { 1 } else { -1 }
+    :pick_up | :put_down | :pull | :coil => @fisher
+  }
+}
+
+// The move is a legal one, leaving the tide aside.
+pub spec fn Moorings.allows(self, move: Move) -> Bool {
+  match move {
+    :walk(_) => not @is_carrying and 0 <= @row_after(move) < @is_coiled.size
+    :pick_up => not @is_carrying and @has_line_in(@fisher)
+    :put_down => @is_carrying
+    :cross(_, _) => @is_carrying and @has_line_in(@row_after(move))
+    :pull => not is_tight(@crossings)
+    :coil => @has_line_in(@fisher)
+      and not uses_gap(@crossings, @fisher - 1)
+      and not uses_gap(@crossings, @fisher)
+  }
+}
+
+// All that a move does to the lines. The beach and the game claim this of their moves too.
+pub spec fn lines_follow(before: Moorings, move: Move, after: Moorings) -> Bool {
+  is_carrying = match move {
+    :pick_up | :cross(_, _) => true
+    :walk(_) | :put_down | :coil => false
+    :pull => before.is_carrying
+  }
+
+  is_coiled = if move is :coil {
+    before.is_coiled.with_item_at(before.fisher, true)
+  } else {
+    before.is_coiled
+  }
+
+  after.is_carrying == is_carrying
+    and after.is_coiled == is_coiled
+    and crossings_follow(before, move, after.crossings)
+}
+
+spec fn crossings_follow(before: Moorings, move: Move, after: [Crossing]) -> Bool {
+  match move {
+    // Carrying a line adds one crossing, with that line on top just if the fisher stepped over.
+    :cross(_, pass) => after.last() is some(added)
+      and after == before.crossings + [added]
+      and added.gap == min(before.fisher, before.row_after(move))
+      and (row_on_top(added) == before.fisher) == (pass is :over)
+    :pull => is_pulled_tight(before.crossings, after)
+    :walk(_) | :pick_up | :put_down | :coil => after == before.crossings
+  }
+}
+
+// The row from which the line on top enters a crossing.
+spec fn row_on_top(crossing: Crossing) -> Int {
+  if crossing.top is :down { crossing.gap } else { crossing.gap + 1 }
+}
+
+// Real rope could slide from the one to the other, and every loop and walked-back crossing has
+// gone.
+spec fn is_pulled_tight(before: [Crossing], after: [Crossing]) -> Bool {
+  at_ends(after) == at_ends(before)
+    and after.size <= before.size - 2
+    and is_tight(after)
+    and not has_loose_loop(after)
+    and every count: Size {
+      if is_walked_back(before, count) { after == before[..before.size - 2 * count] }
+    }
+}
+
 // Makes the move, or fails with a Refusal.
 pub fn Moorings.play(edit self, move: Move) {
+  claim succeeds == (old self).allows(move)
   claim if fails { self == old self }
-  claim @is_coiled.size == old @is_coiled.size
-
-  // Carrying a line adds one crossing, with that line on top just if the fisher stepped over.
-  claim if succeeds and move is :cross(_, pass) {
-    @crossings.last() is some(added)
-      and @crossings == old @crossings + [added]
-      and added.gap == min(@fisher, old @fisher)
-      and (row_on_top(added) == old @fisher) == (pass is :over)
+  claim if succeeds {
+    lines_follow(old self, move, self) and @fisher == (old self).row_after(move)
   }
 
-  claim if succeeds and move is :cross(heading, _) | :walk(heading) {
-    @fisher == old @fisher + if heading is :down { 1 } else { -1 }
-  }
-
-  // No other move changes the tangle in a way that real rope couldn't.
+  // Only crossing changes the tangle in a way that real rope couldn't, and a loop can always be
+  // pulled out.
   claim if move is not :cross(_, _) { at_ends(@crossings) == at_ends(old @crossings) }
-  claim if move is :pull and slack.has_loose_loop(old @crossings) {
-    succeeds and @crossings.size <= old @crossings.size - 2
-  }
-
-  // A line can be coiled just when it has no crossings, and no other move coils one.
-  claim if move is :coil {
-    succeeds
-      == (not (old @is_coiled)[old @fisher]
-        and not uses_gap(old @crossings, old @fisher - 1)
-        and not uses_gap(old @crossings, old @fisher))
-  }
-
-  claim @is_coiled
-    == if succeeds and move is :coil {
-      (old @is_coiled).with_item_at(old @fisher, true)
-    } else {
-      old @is_coiled
-    }
+  claim if move is :pull and has_loose_loop(old @crossings) { succeeds }
+  claim never panics except ["deep recursion"]
 
   match move {
     :walk(heading) => {
@@ -135,11 +185,6 @@ pub fn Moorings.play(edit self, move: Move) {
       @is_coiled[@fisher] = true
     }
   }
-}
-
-// The row from which the line on top enters a crossing.
-spec fn row_on_top(crossing: Crossing) -> Int {
-  if crossing.top is :down { crossing.gap } else { crossing.gap + 1 }
 }
 
 // Whatever the tangle, an end that has just crossed a line can be walked back the way it came, and

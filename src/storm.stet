@@ -26,18 +26,22 @@ pub type Seed = u32
 // No tangle starts wider than this, so that all of it shows on a screen of 80 columns.
 pub const max_columns = 14
 
+// About nine hurricanes in ten are too wide, so no seed is expected to come near this many draws.
+const max_draws = 1000
+
+// With this few crossings for each line, a tangle fits even if no two of them share a column.
+const gentle_crossings = 2
+
 pub type Puzzle { pub readonly start: Beach, pub readonly solution: List<Move> }
 
 // The same level and seed always give the same puzzle.
 pub fn puzzle(level: Level, seed: Seed) -> Puzzle {
   claim saves_every_boat(result.start, result.solution)
+  claim tangle.column_count(result.start.moorings.crossings) <= max_columns
+  claim terminates
 
   var rng = random.new(seed * Level.all.size + Int(level))
-  var storm = blow(level, edit rng)
-  while tangle.column_count(storm.moorings.crossings) > max_columns {
-    storm = blow(level, edit rng)
-  }
-
+  storm = narrow_storm(level, max_draws, edit rng)
   solution = storm.undoing.reversed()
   start = Beach.new(storm.moorings, tide_behind(solution, level))
   if not saves_every_boat(start, solution) { panic("reversing a storm should beat its tide") }
@@ -56,12 +60,28 @@ pub fn saves_every_boat(start: Beach, moves: [Move]) -> Bool {
 // `undoing` has the fisher's answer to each of the storm's moves, so it's played from its end.
 type Storm { moorings: Moorings, undoing: List<Move> }
 
-fn blow(level: Level, edit rng: Rng) -> Storm {
-  var storm = Storm { moorings: Moorings.new(level.lines), undoing: [:coil] }
-  for lowest in 1..level.lines {
+// Draws storms until one fits the screen, and settles for a gentle one if none of them does.
+fn narrow_storm(level: Level, draws: Size, edit rng: Rng) -> Storm {
+  claim tangle.column_count(result.moorings.crossings) <= max_columns
+
+  for _ in 0..draws {
+    storm = blow(level.lines, level.crossings_per_line, edit rng)
+    if tangle.column_count(storm.moorings.crossings) <= max_columns { return storm }
+  }
+
+  blow(level.lines, gentle_crossings, edit rng)
+}
+
+fn blow(lines: LineCount, crossings_per_line: Size, edit rng: Rng) -> Storm {
+  claim result.moorings.crossings.size <= (lines - 1) * crossings_per_line
+
+  var storm = Storm { moorings: Moorings.new(lines), undoing: [:coil] }
+  for lowest in 1..lines {
+    invariant storm.moorings.crossings.size <= (lowest - 1) * crossings_per_line
+
     storm.walk_to(lowest)
     storm.undoing.extend([:coil, :pull])
-    storm.tangle_in(lowest, min(level.crossings_per_line, lowest + 1), edit rng)
+    storm.tangle_in(lowest, min(crossings_per_line, lowest + 1), edit rng)
   }
 
   // The fisher comes down from the dunes, past the crossings that can wait.
@@ -72,8 +92,12 @@ fn blow(level: Level, edit rng: Rng) -> Storm {
 // Adds crossings that the line in row `lowest` is caught behind. Each is made with an end that has
 // been in one of them, so none of this work could wait until that line is coiled.
 fn Storm.tangle_in(edit self, lowest: Row, count: Size, edit rng: Rng) {
+  claim @moorings.crossings.size == (old @moorings).crossings.size + count
+
   var highest = lowest
-  for _ in 0..count {
+  for made in 0..count {
+    invariant @moorings.crossings.size == (old @moorings).crossings.size + made
+
     var choices = List<(Row, Heading)>()
     for row in highest..=lowest {
       if row > 0 { choices.push((row, :up)) }
@@ -109,8 +133,12 @@ fn Storm.cross_tightly(edit self, heading: Heading, wanted: Pass) {
 }
 
 fn Storm.walk_to(edit self, row: Row) {
+  claim @moorings.crossings == (old @moorings).crossings
+
   if @moorings.is_carrying { @play(:put_down) }
   while @moorings.fisher != row {
+    decreases (row - @moorings.fisher).abs()
+
     @play(:walk(if @moorings.fisher < row { :down } else { :up }))
   }
 }

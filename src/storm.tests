@@ -1,3 +1,5 @@
+import ./notation { crossings_of }
+
 test "reversing any storm saves every boat" (level: Level, seed: Seed) {
   made = puzzle(level, seed)
   var played = copy made.start
@@ -15,6 +17,19 @@ test "every line starts out caught, in a tangle that's already tight" (level: Le
 test "a seed repeats its puzzle, and another gives another" {
   expect puzzle(:hurricane, 7).start == puzzle(:hurricane, 7).start
   expect puzzle(:hurricane, 7).start != puzzle(:hurricane, 8).start
+}
+
+test "a seed that a player has noted still gives the same beach" {
+  start = puzzle(:hurricane, 1).start
+  expect start.moorings.crossings
+    == crossings_of("0^ 0^ 1^ 1^ 0v 2^ 1^ 2^ 1^ 3^ 2^ 1v 0v 4^ 3^ 2^ 1v 5^ 5^ 5^ 4^")
+  expect start.tide.floods_at == [64, 62, 57, 47, 36, 25, 14]
+}
+
+test "when every draw is too wide, a gentle storm blows instead" {
+  var rng = random.new(7)  // Its first hurricane takes 17 columns.
+  ropes = narrow_storm(:hurricane, 1, edit rng).moorings
+  expect ropes.rows() == 7 and ropes.crossings.size == 12
 }
 
 test "the check refuses a solution that's unfinished, illegal or late" {

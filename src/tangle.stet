@@ -204,10 +204,13 @@ fn are_apart(a: Gap, b: Gap) -> Bool { (a - b).abs() >= 2 }
 // Returns the column that each crossing lies in, when all are pushed as near the boats as they go.
 pub fn columns(crossings: [Crossing]) -> List<Size> {
   claim is_laid_out(crossings, result)
+  claim every column in result { column < crossings.size }
 
   var first_free: [Size; max_lines] = [0; max_lines], found = List<Size>()
   for at, crossing in crossings {
     invariant is_laid_out(crossings[..at], found)
+    invariant every free in first_free { free <= at }
+    invariant every earlier in found { earlier < at }
     invariant every done in 0..at {
       found[done] < first_free[crossings[done].gap]
         and found[done] < first_free[crossings[done].gap + 1]
@@ -223,6 +226,8 @@ pub fn columns(crossings: [Crossing]) -> List<Size> {
 }
 
 pub fn column_count(crossings: [Crossing]) -> Size {
+  claim result <= crossings.size
+
   if columns(crossings).max() is some(last) { last + 1 } else { 0 }
 }
 
