@@ -4,6 +4,7 @@
 import random { Rng }
 import ./beach { Beach, Tide }
 import ./moorings { LineCount, Moorings, Move, Pass }
+import ./plan { is_winning }
 import ./tangle { Crossing, Heading, Row }
 
 // Each line adds `crossings_per_line`, or fewer near the top, where it has little to cross. The
@@ -49,8 +50,13 @@ pub fn puzzle(level: Level, seed: Seed) -> Puzzle {
 }
 
 pub fn saves_every_boat(start: Beach, moves: [Move]) -> Bool {
+  claim if is_winning(start, moves) { result }
+
   var played = copy start
-  for move in moves {
+  for at, move in moves {
+    invariant if is_winning(start, moves) { is_winning(played, moves[at..]) }
+
+    proof if is_winning(start, moves) { plan.keeps_winning(played, moves[at..]) }
     played.play(move) catch _ { return false }
   }
 
