@@ -100,6 +100,6 @@ pub fn App.next_in_replay(self) -> Move? { @puzzle.solution.get(try @replay?.mov
 pub fn App.advance_replay(edit self) {
   move = @next_in_replay() else return
   edit replay = @replay else return
-  replay.beach.play(move) catch _ { panic("a puzzle's solution was checked when it was made") }
+  replay.beach.play(move) catch _ { panic("a puzzle's solution is proved to win") }
   replay.moves_made += 1
 }

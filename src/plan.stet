@@ -28,6 +28,10 @@ spec fn Stage.is_sound(self) -> Bool {
     and every crossing in @crossings { crossing.gap + 1 < @lines }
 }
 
+pub spec fn cleared() -> Stage {
+  Stage { crossings: [], lines: 0, fisher: 0, is_carrying: false, tension: :either }
+}
+
 // The stage that these moves clear, or none if they aren't a plan.
 pub spec fn stage_for(moves: [Move]) -> Stage? {
   claim if result is some(stage) {
@@ -36,8 +40,7 @@ pub spec fn stage_for(moves: [Move]) -> Stage? {
       and (stage.lines == 0) == moves.is_empty()
   }
 
-  move = moves.first()
-    else return Stage { crossings: [], lines: 0, fisher: 0, is_carrying: false, tension: :either }
+  move = moves.first() else return cleared()
   after = stage_for(moves[1..]) else return none
   stage_before(move, after)
 }

@@ -84,3 +84,16 @@ pub proof fn tight_has_no_loop(crossings: [Crossing]) {
     loop_cancels(crossings[..at], crossings[at])
   }
 }
+
+// Stepping over and ducking under can't both make a crossing that a pull removes.
+pub proof fn one_side_holds(crossings: [Crossing], gap: Gap) {
+  claim not (cancels(crossings, Crossing { gap, top: :up })
+    and cancels(crossings, Crossing { gap, top: :down }))
+  decreases crossings.size
+
+  if crossings.last() is some(last) {
+    earlier = crossings[..crossings.size - 1]
+    one_side_holds(earlier, gap)
+    if slid_out(earlier, gap) is some((before, _)) { one_side_holds(before, last.gap) }
+  }
+}

@@ -4,7 +4,8 @@
 import random { Rng }
 import ./beach { Beach, Tide }
 import ./moorings { LineCount, Moorings, Move, Pass }
-import ./plan { is_winning }
+import ./plan { Stage, is_winning, stage_before, stage_for }
+import ./slack { cancels, is_tight }
 import ./tangle { Crossing, Heading, Row }
 
 // Each line adds `crossings_per_line`, or fewer near the top, where it has little to cross. The
@@ -34,23 +35,31 @@ const max_draws = 1000
 const gentle_crossings = 2
 
 pub type Puzzle { pub readonly start: Beach, pub readonly solution: List<Move> }
+  claim @start.minute == 0 and is_winning(@start, @solution)
 
 // The same level and seed always give the same puzzle.
 pub fn puzzle(level: Level, seed: Seed) -> Puzzle {
-  claim saves_every_boat(result.start, result.solution)
-  claim tangle.column_count(result.start.moorings.crossings) <= max_columns
+  // Every seed gives a puzzle.
   claim terminates
+  claim never panics except ["deep recursion"]
+
+  claim result.start.moorings.is_coiled == List.filled(level.lines, false)
+  claim is_tight(result.start.moorings.crossings)
+  claim tangle.column_count(result.start.moorings.crossings) <= max_columns
 
   var rng = random.new(seed * Level.all.size + Int(level))
   storm = narrow_storm(level, max_draws, edit rng)
-  solution = storm.undoing.reversed()
-  start = Beach.new(storm.moorings, tide_behind(solution, level))
-  if not saves_every_boat(start, solution) { panic("reversing a storm should beat its tide") }
-  Puzzle { start, solution }
+  start = Beach.new(storm.moorings, tide_behind(storm.solution, level))
+  Puzzle { start, solution: storm.solution }
 }
+
+// Whichever function made a puzzle, its solution wins when it's played against the tide.
+pub proof fn solution_wins(made: Puzzle) { claim saves_every_boat(made.start, made.solution) }
 
 pub fn saves_every_boat(start: Beach, moves: [Move]) -> Bool {
   claim if is_winning(start, moves) { result }
+  claim terminates
+  claim never panics except ["deep recursion"]
 
   var played = copy start
   for at, move in moves {
@@ -63,11 +72,26 @@ pub fn saves_every_boat(start: Beach, moves: [Move]) -> Bool {
   played.outcome() is :saved
 }
 
-// `undoing` has the fisher's answer to each of the storm's moves, so it's played from its end.
-type Storm { moorings: Moorings, undoing: List<Move> }
+// `solution` has the fisher's answer to each of the storm's moves, the latest first.
+type Storm { moorings: Moorings, solution: List<Move> }
+  // At every step, the solution is a plan for the lines as they lie.
+  claim stage_for(@solution) is some(stage)
+    and stage.crossings == @moorings.crossings
+    and stage.fisher == @moorings.fisher
+    and stage.is_carrying == @moorings.is_carrying
+    and 1 <= stage.lines <= @moorings.rows()
+  claim every is_coiled in @moorings.is_coiled { not is_coiled }
+
+spec fn Storm.stage(self) -> Stage { stage_for(@solution) else plan.cleared() }
+
+// Every line has been taken up, and the solution can start from here.
+spec fn Storm.is_over(self, lines: Int) -> Bool {
+  @moorings.rows() == lines and @stage().lines == lines and @stage().tension is not :loose
+}
 
 // Draws storms until one fits the screen, and settles for a gentle one if none of them does.
 fn narrow_storm(level: Level, draws: Size, edit rng: Rng) -> Storm {
+  claim result.is_over(level.lines)
   claim tangle.column_count(result.moorings.crossings) <= max_columns
 
   for _ in 0..draws {
@@ -79,14 +103,18 @@ fn narrow_storm(level: Level, draws: Size, edit rng: Rng) -> Storm {
 }
 
 fn blow(lines: LineCount, crossings_per_line: Size, edit rng: Rng) -> Storm {
+  proved require crossings_per_line > 0
+  claim result.is_over(lines)
   claim result.moorings.crossings.size <= (lines - 1) * crossings_per_line
 
-  var storm = Storm { moorings: Moorings.new(lines), undoing: [:coil] }
+  var storm = Storm { moorings: Moorings.new(lines), solution: [:coil] }
   for lowest in 1..lines {
+    invariant storm.moorings.rows() == lines and storm.moorings.fisher < lowest
+    invariant storm.stage().lines == lowest and storm.stage().tension is not :loose
     invariant storm.moorings.crossings.size <= (lowest - 1) * crossings_per_line
 
     storm.walk_to(lowest)
-    storm.undoing.extend([:coil, :pull])
+    storm.take_up_line()
     storm.tangle_in(lowest, min(crossings_per_line, lowest + 1), edit rng)
   }
 
@@ -95,23 +123,37 @@ fn blow(lines: LineCount, crossings_per_line: Size, edit rng: Rng) -> Storm {
   storm
 }
 
+// The line at the storm's feet is still straight, so this is where the fisher will coil it.
+fn Storm.take_up_line(edit self) {
+  proved require @moorings.fisher == @stage().lines,
+    not @moorings.is_carrying,
+    @stage().tension is not :loose
+  claim @moorings == old @moorings
+  claim @stage() == Stage { ..(old self).stage(), lines: @moorings.fisher + 1, tension: :loose }
+
+  @solution.insert(0, :coil)
+  @solution.insert(0, :pull)
+}
+
 // Adds crossings that the line in row `lowest` is caught behind. Each is made with an end that has
 // been in one of them, so none of this work could wait until that line is coiled.
 fn Storm.tangle_in(edit self, lowest: Row, count: Size, edit rng: Rng) {
+  proved require lowest > 0, count > 0, @stage().lines == lowest + 1, @moorings.fisher == lowest
+  proved require @stage().tension is :loose
+  claim @moorings.rows() == (old @moorings).rows() and @moorings.fisher <= lowest
+  claim @stage().lines == lowest + 1 and @stage().tension is :either
   claim @moorings.crossings.size == (old @moorings).crossings.size + count
 
   var highest = lowest
   for made in 0..count {
+    invariant @moorings.rows() == (old @moorings).rows()
+      and @moorings.fisher <= lowest
+      and highest <= lowest
+    invariant @stage().lines == lowest + 1
+      and @stage().tension == if made == 0 { :loose } else { :either }
     invariant @moorings.crossings.size == (old @moorings).crossings.size + made
 
-    var choices = List<(Row, Heading)>()
-    for row in highest..=lowest {
-      if row > 0 { choices.push((row, :up)) }
-      if row < lowest { choices.push((row, :down)) }
-    }
-
-    weights = choices.map(((row, heading)) => @appeal(row, heading))
-    (row, heading) = choices[rng.weighted(weights) else panic("the lowest end can always go up")]
+    (row, heading) = @choose_end(highest, lowest, edit rng)
     if row != @moorings.fisher { @walk_to(row) }
     if not @moorings.is_carrying { @play(:pick_up) }
     @cross_tightly(heading, if rng.chance(0.5) { :over } else { :under })
@@ -119,8 +161,34 @@ fn Storm.tangle_in(edit self, lowest: Row, count: Size, edit rng: Rng) {
   }
 }
 
+// Chooses one of the ends in these rows, and a way to carry it that doesn't go below them.
+fn Storm.choose_end(self, highest: Row, lowest: Row, edit rng: Rng) -> (Row, Heading) {
+  proved require highest <= lowest, lowest > 0
+  claim can_carry(result, lowest)
+
+  var choices = List<(Row, Heading)>()
+  for row in highest..=lowest {
+    if row > 0 { choices.push((row, :up)) }
+    if row < lowest { choices.push((row, :down)) }
+  }
+
+  weights = choices.map(((row, heading)) => @appeal(row, heading))
+
+  // `weighted` only gives none if no weight is positive or the total overflows, which `appeal`'s
+  // claim rules out. The library says so without claiming it, and since any choice makes a fair
+  // puzzle, the game needn't depend on that.
+  choices[rng.weighted(weights) else 0]
+}
+
+spec fn can_carry(choice: (Row, Heading), lowest: Row) -> Bool {
+  (row, heading) = choice
+  if heading is :up { 0 < row <= lowest } else { row < lowest }
+}
+
 // A long walk with one end is a pleasure to undo, and twisting the same two lines again is dull.
 fn Storm.appeal(self, row: Row, heading: Heading) -> F64 {
+  claim 1.0 <= result <= 9.0
+
   gap = if heading is :down { row } else { row - 1 }
   if @moorings.crossings.last()?.gap == gap { return 1.0 }
   8.0 / F64(1 + (row - @moorings.fisher).abs())
@@ -128,21 +196,35 @@ fn Storm.appeal(self, row: Row, heading: Heading) -> F64 {
 
 // Passes on the other side if `wanted` would make a crossing that a pull removes.
 fn Storm.cross_tightly(edit self, heading: Heading, wanted: Pass) {
-  var trial = copy self
-  trial.play(:cross(heading, wanted))
-  is_tight = tangle.tightened(trial.moorings.crossings) == trial.moorings.crossings
-  if is_tight {
-    self = trial
-  } else {
-    @play(:cross(heading, if wanted is :over { :under } else { :over }))
+  proved require @moorings.is_carrying, @stage().tension is not :taut
+  proved require @moorings.fisher < @stage().lines,
+    0 <= @moorings.row_after(:cross(heading, wanted)) < @stage().lines
+  claim @moorings.rows() == (old @moorings).rows()
+  claim @moorings.fisher == (old @moorings).row_after(:cross(heading, wanted))
+  claim @moorings.crossings.size == (old @moorings).crossings.size + 1
+  claim @stage().lines == (old self).stage().lines and @stage().tension is :either
+
+  var trial = copy @moorings
+  trial.play(:cross(heading, wanted)) catch refusal {
+    panic("the storm's move was refused: {refusal}")
   }
+
+  holds = tangle.tightened(trial.crossings) == trial.crossings
+  proof slack.one_side_holds(@moorings.crossings, min(@moorings.fisher, trial.fisher))
+  @play(:cross(heading, if holds { wanted } else if wanted is :over { :under } else { :over }))
 }
 
 fn Storm.walk_to(edit self, row: Row) {
-  claim @moorings.crossings == (old @moorings).crossings
+  proved require @moorings.fisher < @stage().lines, row <= @stage().lines, row < @moorings.rows()
+  claim @moorings.rows() == (old @moorings).rows()
+  claim @stage() == Stage { ..(old self).stage(), fisher: row, is_carrying: false }
 
   if @moorings.is_carrying { @play(:put_down) }
   while @moorings.fisher != row {
+    invariant @moorings.rows() == (old @moorings).rows()
+    invariant @stage()
+      == Stage { ..(old self).stage(), fisher: @moorings.fisher, is_carrying: false }
+    invariant @moorings.fisher == row or @moorings.fisher < @stage().lines
     decreases (row - @moorings.fisher).abs()
 
     @play(:walk(if @moorings.fisher < row { :down } else { :up }))
@@ -150,25 +232,56 @@ fn Storm.walk_to(edit self, row: Row) {
 }
 
 fn Storm.play(edit self, move: Move) {
+  proved require @moorings.allows(move)
+  proved require undoing(move) is some(answer) and stage_before(answer, @stage()) is not none
+  claim @moorings.rows() == (old @moorings).rows()
+  claim undoing(move) is some(answer) and stage_before(answer, (old self).stage()) == @stage()
+
   @moorings.play(move) catch refusal { panic("the storm's move was refused: {refusal}") }
-  @undoing.push(match move {
+  @solution.insert(0, undoing(move) else panic("a storm neither pulls nor coils"))
+}
+
+fn undoing(move: Move) -> Move? {
+  match move {
     :walk(heading) => :walk(heading.opposite())
     :cross(heading, pass) => :cross(heading.opposite(), pass)
     :pick_up => :put_down
     :put_down => :pick_up
-    :pull | :coil => panic("a storm neither pulls nor coils")
-  })
+    :pull | :coil => none
+  }
 }
 
 // Floods each row a little after the solution, which works upward, has coiled its line.
 fn tide_behind(solution: [Move], level: Level) -> Tide {
-  var minute = 0, floods_at = List<Size>()
-  for move in solution {
-    minute += beach.minutes_for(move)
-    if move is :coil {
-      floods_at.insert(0, minute + level.spare_minutes + minute * level.spare_percent / 100)
-    }
+  claim result.floods_at.size == solution.count_of(:coil)
+  claim plan.beats_tide(solution, 0, result.floods_at)
+
+  Tide.new(
+    coiling_minutes(solution)
+      .map(minute => minute + level.spare_minutes + minute * level.spare_percent / 100)
+  )
+}
+
+// For each row, the minute at which the solution has coiled its line.
+fn coiling_minutes(solution: [Move]) -> List<Size> {
+  claim result.map(minute => Int(minute)) == plan.coiled_at(solution, 0)
+  claim every minute in result { minute <= solution.size }
+  claim every low in 0..result.size {
+    every high in 0..low { result[low] < result[high] }
   }
 
-  Tide.new(floods_at)
+  var minute = 0, found = List<Size>()
+  for at, move in solution {
+    invariant plan.coiled_at(solution, 0)
+      == plan.coiled_at(solution[at..], minute) + found.map(coiled => Int(coiled))
+    invariant 0 <= minute <= at and every coiled in found { coiled <= minute }
+    invariant every low in 0..found.size {
+      every high in 0..low { found[low] < found[high] }
+    }
+
+    minute += beach.minutes_for(move)
+    if move is :coil { found.insert(0, minute) }
+  }
+
+  found
 }

@@ -28,8 +28,11 @@ test "a seed that a player has noted still gives the same beach" {
 
 test "when every draw is too wide, a gentle storm blows instead" {
   var rng = random.new(7)  // Its first hurricane takes 17 columns.
-  ropes = narrow_storm(:hurricane, 1, edit rng).moorings
-  expect ropes.rows() == 7 and ropes.crossings.size == 12
+  gentle = narrow_storm(:hurricane, 1, edit rng)
+  expect gentle.moorings.rows() == 7 and gentle.moorings.crossings.size == 12
+
+  start = Beach.new(gentle.moorings, tide_behind(gentle.solution, :hurricane))
+  expect saves_every_boat(start, gentle.solution)
 }
 
 test "the check refuses a solution that's unfinished, illegal or late" {
