@@ -1,6 +1,7 @@
 // The state of the game, and what the player can do to it. This knows nothing about keys or cells.
-import ./beach { Beach }
+import ./beach { Beach, follows }
 import ./moorings { Move, Pass, Refusal }
+import ./plan { is_winning }
 import ./storm { Level, Puzzle, Seed }
 import ./tangle { Heading, Row }
 
@@ -17,13 +18,60 @@ pub type App {
   pub readonly beach: Beach,
   pub readonly news: News? = none,
   pub readonly replay: Replay? = none,
-  pub is_help_open: Bool = false,
+  pub readonly is_help_open: Bool = false,
   heading: Heading = :down,
   // The beach before each move that took time, so the tide limits how many there are.
   past: List<Beach> = [],
 }
+  claim @puzzle == storm.puzzle(@level, @seed)
+  // There's a beach to go back to for every minute that has passed, and the tide never changes.
+  claim @past.size == @beach.minute and @beach.tide == @puzzle.start.tide
+  claim every minute, earlier in @past {
+    earlier.minute == minute and earlier.tide == @beach.tide and earlier.outcome() is :unfinished
+  }
+  // What's left of the solution wins the replay's beach.
+  claim if @replay is some(replay) {
+    replay.moves_made <= @puzzle.solution.size
+      and is_winning(replay.beach, @puzzle.solution[replay.moves_made..])
+  }
+  // Whatever the player does, their beach changes only by a legal move, by taking back or by
+  // starting afresh.
+  claim every method {
+    has_same_work(old self, self)
+      or is_taken_back(old self, self)
+      or is_fresh(self)
+      or any move: Move { is_played(old self, move, self) }
+  }
+
+spec fn has_same_puzzle(before: App, after: App) -> Bool {
+  after.level == before.level and after.seed == before.seed and after.puzzle == before.puzzle
+}
+
+// The player has the same beach, and the same moves to take back.
+pub spec fn has_same_work(before: App, after: App) -> Bool {
+  has_same_puzzle(before, after) and after.beach == before.beach and after.past == before.past
+}
+
+// The move was made if it's legal, and otherwise it cost nothing.
+spec fn is_played(before: App, move: Move, after: App) -> Bool {
+  if not before.beach.allows(move) { return has_same_work(before, after) }
+  has_same_puzzle(before, after)
+    and follows(before.beach, move, after.beach)
+    and after.past
+      == if move is :pick_up | :put_down { before.past } else { before.past + [before.beach] }
+}
+
+spec fn is_taken_back(before: App, after: App) -> Bool {
+  has_same_puzzle(before, after) and before.past == after.past + [after.beach]
+}
+
+spec fn is_fresh(app: App) -> Bool {
+  app.beach == app.puzzle.start and app.past.is_empty() and app.replay is none
+}
 
 pub fn App.new(level: Level, seed: Seed) -> App {
+  claim result.level == level and result.seed == seed and is_fresh(result)
+
   puzzle = storm.puzzle(level, seed)
   App { level, seed, puzzle, beach: puzzle.start }
 }
@@ -31,6 +79,10 @@ pub fn App.new(level: Level, seed: Seed) -> App {
 // Returns the way that the fisher would carry the line that's in hand. That's the way last chosen,
 // unless there's only a line to cross on the other side.
 pub fn App.facing(self) -> Heading? {
+  claim if result is some(heading) { @beach.allows(:cross(heading, :over)) }
+  claim if @beach.allows(:cross(@heading, :over)) { result == @heading }
+  claim if @beach.allows(:cross(@heading.opposite(), :over)) { result is not none }
+
   if not @beach.moorings.is_carrying or @beach.outcome() is not :unfinished { return none }
   [@heading, @heading.opposite()].first_where(heading => @has_line_toward(heading))
 }
@@ -42,21 +94,45 @@ fn App.has_line_toward(self, heading: Heading) -> Bool {
 // Walks with empty hands. With a line in hand it only turns, since over or under is still to
 // choose.
 pub fn App.head(edit self, heading: Heading) {
+  claim @heading == heading
+  claim if (old @beach).moorings.is_carrying {
+    has_same_work(old self, self)
+  } else {
+    is_played(old self, :walk(heading), self)
+  }
+
   @heading = heading
   if not @beach.moorings.is_carrying { return @play(:walk(heading)) }
   @news = if @has_line_toward(heading) { none } else { :refused(:no_line_to_cross) }
 }
 
 pub fn App.cross(edit self, pass: Pass) {
+  // The fisher goes the way that the screen's arrow points, on the side that was asked for.
+  claim if (old self).facing() is some(heading) {
+    is_played(old self, :cross(heading, pass), self)
+  } else {
+    has_same_work(old self, self)
+  }
+
   @heading = @facing() else @heading
   @play(:cross(@heading, pass))
 }
 
 pub fn App.pick_up_or_put_down(edit self) {
+  claim is_played(
+    old self,
+    if (old @beach).moorings.is_carrying { :put_down } else { :pick_up },
+    self,
+  )
+
   @play(if @beach.moorings.is_carrying { :put_down } else { :pick_up })
 }
 
 pub fn App.play(edit self, move: Move) {
+  claim is_played(old self, move, self)
+  claim (@news is some(:refused(_))) == not (old @beach).allows(move)
+  claim never panics except ["deep recursion"]
+
   before = copy @beach
   @beach.play(move) catch refusal {
     @news = :refused(refusal)
@@ -74,11 +150,46 @@ pub fn App.play(edit self, move: Move) {
 
 // Turns the clock back by one minute.
 pub fn App.take_back(edit self) {
+  claim if (old @beach).minute > 0 {
+    is_taken_back(old self, self)
+  } else {
+    has_same_work(old self, self)
+  }
+
   @news = none
   if @past.pop() is some(earlier) { @beach = earlier } else { @news = :nothing_to_take_back }
 }
 
-pub fn App.restart(edit self) { self = App.new(@level, @seed) }
+// After a move that takes time, and any moves after that, taking back their minutes gives exactly
+// the beach from before, with the same moves left to take back.
+pub fn moves_can_be_taken_back(start: App, first: Move, later: [Move]) -> Bool {
+  claim result
+  claim terminates
+
+  var app = copy start
+  app.play(first)
+  if app.beach.minute == start.beach.minute { return true }
+  for move in later {
+    invariant (start.past + [start.beach]).is_prefix_of(app.past)
+
+    app.play(move)
+  }
+
+  while app.beach.minute > start.beach.minute {
+    invariant (start.past + [start.beach]).is_prefix_of(app.past + [app.beach])
+    decreases app.beach.minute
+
+    app.take_back()
+  }
+
+  app.beach == start.beach and app.past == start.past
+}
+
+pub fn App.restart(edit self) {
+  claim has_same_puzzle(old self, self) and is_fresh(self)
+
+  self = App.new(@level, @seed)
+}
 
 pub fn App.new_storm(edit self) { self = App.new(@level, @seed +% 1) }
 
@@ -90,16 +201,45 @@ pub fn App.go_on(edit self) {
   if @next_level() is some(level) { self = App.new(level, @seed) } else { @new_storm() }
 }
 
-pub fn App.start_replay(edit self) { @replay = Replay { beach: @puzzle.start, moves_made: 0 } }
+pub fn App.start_replay(edit self) {
+  claim self == App { ..old self, replay: @replay }
+  claim @replay is some(replay) and replay.beach == @puzzle.start
 
-pub fn App.stop_replay(edit self) { @replay = none }
+  @replay = Replay { beach: @puzzle.start, moves_made: 0 }
+}
+
+pub fn App.stop_replay(edit self) {
+  claim self == App { ..old self, replay: none }
+
+  @replay = none
+}
 
 // Returns the move that the replay will make next, or none if it's over or there isn't one.
-pub fn App.next_in_replay(self) -> Move? { @puzzle.solution.get(try @replay?.moves_made) }
+pub fn App.next_in_replay(self) -> Move? {
+  claim if @replay is some(replay) and result is none { replay.beach.outcome() is :saved }
+
+  @puzzle.solution.get(try @replay?.moves_made)
+}
 
 pub fn App.advance_replay(edit self) {
+  claim self == App { ..old self, replay: @replay }
+  claim if old @replay is some(before) and (old self).next_in_replay() is some(next) {
+    @replay is some(after)
+      and follows(before.beach, next, after.beach)
+      and after.moves_made == before.moves_made + 1
+  } else {
+    @replay == old @replay
+  }
+
+  claim never panics except ["deep recursion"]
+
   move = @next_in_replay() else return
   edit replay = @replay else return
+  proof plan.keeps_winning(replay.beach, @puzzle.solution[replay.moves_made..])
   replay.beach.play(move) catch _ { panic("a puzzle's solution is proved to win") }
   replay.moves_made += 1
 }
+
+pub fn App.open_help(edit self) { @is_help_open = true }
+
+pub fn App.close_help(edit self) { @is_help_open = false }

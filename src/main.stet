@@ -43,7 +43,7 @@ fn main() -> u8 {
   options = cli.read<Options>("over-and-under") catch e { return cli.report(e) }
   var app =
     App.new(Level.all[options.beach - 1], options.seed else Seed(Random.below(random_seeds)))
-  app.is_help_open = options.beach == 1
+  if options.beach == 1 { app.open_help() }
   ending = run_on_screen(edit app) catch e {
     return io.report(1, "over-and-under: can't use the terminal: {e}")
   }

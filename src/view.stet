@@ -1,7 +1,7 @@
 // What the screen shows, and what each key does.
 import extra/term_ui as ui
 import extra/tui { Style }
-import ./app { App }
+import ./app { App, has_same_work }
 import ./help
 import ./scene { Scene }
 import ./storm { Level }
@@ -31,7 +31,7 @@ pub fn show(edit app: App) {
 
     if app.replay is none { handle_keys(edit app) } else { run_replay(edit app) }
     show_beach(app)
-    if app.is_help_open and help.show() { app.is_help_open = false }
+    if app.is_help_open and help.show() { app.close_help() }
   })
 }
 
@@ -50,10 +50,13 @@ fn handle_keys(edit app: App) {
   if is_typed('n') { app.new_storm() }
   if ui.is_pressed(:enter) { app.go_on() }
   if is_typed('s') { app.start_replay() }
-  if is_typed('?') { app.is_help_open = true }
+  if is_typed('?') { app.open_help() }
 }
 
 fn run_replay(edit app: App) {
+  // No key and no tick of the timer touches the player's own work.
+  claim has_same_work(old app, app)
+
   if ui.every("replay", replay_period) { app.advance_replay() }
   if is_typed('s') or ui.is_pressed(:escape) { app.stop_replay() }
 }
