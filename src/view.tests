@@ -49,6 +49,12 @@ test "the fisher keeps going the same way, and turns at the last line" {
   expect type_into(edit app, "uop").contains("4 crossings slide free")
 }
 
+test "the prompt names an end by its own boat, and not by its row's" {
+  var app = App.new(:squall, 1)
+  expect type_into(edit app, "").contains("The end of Eider's line")
+  expect type_into(edit app, " ").contains("Carry Eider's line down across Puffin's")
+}
+
 test "a refusal is explained" {
   var app = App.new(:breeze, 1)
   expect type_into(edit app, "o").contains("Pick up an end first")
@@ -78,7 +84,7 @@ test "z takes back a minute at a time, even the one that lost a boat" {
   var app = App.new(:gale, 1)
   _ = type_into(edit app, " o " + "jk".repeat(20))
   minutes = app.beach.minute
-  _ = type_into(edit app, "z")
+  _ = type_into(edit app, each("z", "\x7f"))
   expect app.beach.outcome() is :unfinished and app.beach.minute == minutes - 1
   expect type_into(edit app, "z".repeat(minutes)).contains("no move to take back")
   expect app.beach.moorings.crossings == app.puzzle.start.moorings.crossings
@@ -116,6 +122,23 @@ test "s shows the solution, and leaves the player's own work as it was" {
 
   expect screen.contains("has saved every boat") and screen.count("(@)") == 5
   expect type_into(edit app, "s").contains("minute 1") and app.beach == own
+}
+
+test "the replay says on which side the old fisher passes" {
+  var app = App.new(:gale, 1)
+  app.start_replay()
+  for move in copy app.puzzle.solution {
+    screen = type_into(edit app, "")
+    expect screen.contains("fisher steps over") == (move is :cross(_, :over))
+    expect screen.contains("fisher ducks under") == (move is :cross(_, :under))
+    app.advance_replay()
+  }
+}
+
+test "Escape leaves the replay too" {
+  var app = App.new(:breeze, 1)
+  expect type_into(edit app, "s").contains("The old fisher")
+  expect not type_into(edit app, "\x1b").contains("The old fisher")
 }
 
 test "the help fits the screen, and the game waits behind it" {
