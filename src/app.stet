@@ -169,11 +169,7 @@ pub fn moves_can_be_taken_back(start: App, first: Move, later: [Move]) -> Bool {
   var app = copy start
   app.play(first)
   if app.beach.minute == start.beach.minute { return true }
-  for move in later {
-    invariant (start.past + [start.beach]).is_prefix_of(app.past)
-
-    app.play(move)
-  }
+  for move in later { app.play(move) }
 
   while app.beach.minute > start.beach.minute {
     invariant (start.past + [start.beach]).is_prefix_of(app.past + [app.beach])

@@ -146,7 +146,6 @@ proof fn rest_wins(before: Beach, moves: [Move], after: Beach) {
       <= coiled_at(moves, before.minute)[next.fisher]
       < after.tide.floods_at[next.fisher]
     reaches(before.moorings, moves[0], after.moorings, next)
-    prove beats_tide(moves[1..], after.minute, after.tide.floods_at)
   }
 }
 
@@ -158,5 +157,5 @@ proof fn is_legal(before: Moorings, move: Move, next: Stage) {
 proof fn reaches(before: Moorings, move: Move, after: Moorings, next: Stage) {
   require stage_before(move, next) is some(stage) and is_at(before, stage)
   require lines_follow(before, move, after), after.fisher == next.fisher
-  claim is_at(after, next) by { cases move }
+  claim is_at(after, next)
 }

@@ -80,6 +80,7 @@ pub proof fn tight_has_no_loop(crossings: [Crossing]) {
   claim not has_loose_loop(crossings)
 
   prove every at in 0..crossings.size { not closes_loop(crossings[..at], crossings[at]) } by {
+    // No crossing of a tight tangle cancels, and one that closed a loop would.
     tight_all_along(crossings, at + 1)
     loop_cancels(crossings[..at], crossings[at])
   }

@@ -63,6 +63,7 @@ pub fn saves_every_boat(start: Beach, moves: [Move]) -> Bool {
 
   var played = copy start
   for at, move in moves {
+    // What's left of a winning plan wins the beach that it has reached.
     invariant if is_winning(start, moves) { is_winning(played, moves[at..]) }
 
     proof if is_winning(start, moves) { plan.keeps_winning(played, moves[at..]) }
@@ -109,7 +110,6 @@ fn blow(lines: LineCount, crossings_per_line: Size, edit rng: Rng) -> Storm {
 
   var storm = Storm { moorings: Moorings.new(lines), solution: [:coil] }
   for lowest in 1..lines {
-    invariant storm.moorings.rows() == lines and storm.moorings.fisher < lowest
     invariant storm.stage().lines == lowest and storm.stage().tension is not :loose
     invariant storm.moorings.crossings.size <= (lowest - 1) * crossings_per_line
 
@@ -221,7 +221,6 @@ fn Storm.walk_to(edit self, row: Row) {
 
   if @moorings.is_carrying { @play(:put_down) }
   while @moorings.fisher != row {
-    invariant @moorings.rows() == (old @moorings).rows()
     invariant @stage()
       == Stage { ..(old self).stage(), fisher: @moorings.fisher, is_carrying: false }
     invariant @moorings.fisher == row or @moorings.fisher < @stage().lines
@@ -275,9 +274,6 @@ fn coiling_minutes(solution: [Move]) -> List<Size> {
     invariant plan.coiled_at(solution, 0)
       == plan.coiled_at(solution[at..], minute) + found.map(coiled => Int(coiled))
     invariant 0 <= minute <= at and every coiled in found { coiled <= minute }
-    invariant every low in 0..found.size {
-      every high in 0..low { found[low] < found[high] }
-    }
 
     minute += beach.minutes_for(move)
     if move is :coil { found.insert(0, minute) }

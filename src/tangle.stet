@@ -100,11 +100,6 @@ fn tugged(crossings: [Crossing]) -> List<Crossing> {
   for at, crossing in crossings {
     // What's been tugged so far is the same rope as the crossings that it came from.
     invariant at_ends(tight) == at_ends(crossings[..at])
-    invariant if is_tight(crossings[..at]) {
-      tight == crossings[..at]
-    } else {
-      tight.size <= at - 2
-    }
 
     // It grows as far as where the fisher turned back, and then shrinks a crossing at a time.
     invariant every count: Size {
@@ -208,9 +203,6 @@ pub fn columns(crossings: [Crossing]) -> List<Size> {
 
   var first_free: [Size; max_lines] = [0; max_lines], found = List<Size>()
   for at, crossing in crossings {
-    invariant is_laid_out(crossings[..at], found)
-    invariant every free in first_free { free <= at }
-    invariant every earlier in found { earlier < at }
     invariant every done in 0..at {
       found[done] < first_free[crossings[done].gap]
         and found[done] < first_free[crossings[done].gap + 1]
@@ -254,7 +246,4 @@ pub proof fn visible_loop_is_loose(crossings: [Crossing], left: Size, right: Siz
   }
 
   claim if is_side_by_side { has_loose_loop(crossings) }
-  prove if is_side_by_side {
-    left < right and slack.closes_loop(crossings[..right], crossings[right])
-  }
 }
