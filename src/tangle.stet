@@ -218,6 +218,7 @@ pub fn columns(crossings: [Crossing]) -> List<Size> {
 }
 
 pub fn column_count(crossings: [Crossing]) -> Size {
+  claim every column in columns(crossings) { column < result }
   claim result <= crossings.size
 
   if columns(crossings).max() is some(last) { last + 1 } else { 0 }
