@@ -10,17 +10,21 @@ SPEC.md is a short brief. These are the readings that were chosen, for the owner
 ## Rules that must always hold
 1. When I step over a line, mine lies on top, and when I duck under, it lies beneath. The screen shows it that way.
 2. Pulling tight removes only crossings that real rope could slide out of. It never passes one line through another, or moves an end.
-3. If I walk a line back the way it came and pull, that crossing goes.
+3. If I walk a line back the way it came and pull, that crossing goes. So does every loose loop that I can see, where two lines cross twice running with the same one on top.
 4. I can coil a line when it has no crossings left, and never before.
 5. Every tangle is made by moves that I could make, and reversing them saves every boat before the tide.
 6. The tide climbs row by row, and takes a boat only when the time shown for its row has run out. A move that's refused costs me nothing.
+7. Taking back gives me exactly the beach that I had before my last move that took time.
+8. Watching the old fisher leaves my own work as it was.
 
 ## Other rules
 - A pull that would remove nothing is refused, so it costs no time.
 - An end can only be carried across another line, and not into a row whose line is coiled.
 - Nobody can walk into a flooded row. When the water reaches the fisher in an empty row, they step up one for free.
 - After a crossing the fisher keeps facing the same way, unless there's only a line to cross on the other side.
-- Every tangle starts tight, with every line crossed, and shows whole in 80 columns. If play makes it wider, the part nearest the boats is hidden behind `┄`.
+- Every tangle starts tight, with every line crossed, and shows whole in 80 columns. The picture has room for up to three more columns of crossings. If play makes the tangle wider than that, the part nearest the boats is hidden behind `┄`.
+- If 1,000 storms in a row are too wide to show, the beach gets a gentler one, with two crossings for each line after the first. No seed is known to need that.
+- Taking back also undoes any picking up or putting down since that move.
 - In a terminal that's too small for the beach, the game says so and takes no key but q.
 - The help opens by itself when the game starts on the first beach.
 - After the eighth beach, Enter gives another of the same size. That and n add one to the seed.

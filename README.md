@@ -31,15 +31,32 @@ It needs a UTF-8 terminal of 80 by 24.
 Time passes only when you move, and each row shows how much it has left. On later beaches, free the lowest boat first, and undo several crossings for each pull.
 
 ## What's proved
-- Carrying a line across another records one crossing, with the carried line on top just if you stepped over.
-- Pulling leaves a tangle that real rope could slide into, with every end where it was. So does every other move but crossing. "Could slide" means that the braid's Dynnikov coordinates are unchanged (src/rope_law.stet). That those tell all braids apart is a published theorem, which is taken on trust.
-- If you cross a line, come straight back on the same side and pull, you have no more crossings than before.
-- Leaving the tide aside, a line can be coiled when it has no crossings, and never before.
-- No line is coiled once its row has flooded.
-- A boat is adrift just when its row's time has run out with its line uncoiled. A step, a crossing, a pull and a coil take one minute each, and a move that's refused changes nothing.
+These hold of the game's state (src/app.stet), with the tide included. The proofs stop there, so they don't cover which key does what, or what's drawn.
 
-## What's checked on every beach
-Before a tangle is shown, the reversal of the storm's moves is played against its tide, and has to save every boat. That this check always passes is only tested.
+**Moves**
+- Until the beach is saved or lost, every legal move is accepted, except a walk into a flooded row. Any other move is refused, and leaves the beach and the clock as they were.
+- Carrying a line across another records one crossing, with the carried line on top just if you stepped over.
+- A line can be coiled when it has no crossings, and never before, nor once its row has flooded.
+- A step, a crossing, a pull and a coil take one minute each. A boat is adrift just when its row's time has run out with its line uncoiled.
+
+**Pulling**
+- A pull leaves a tangle that real rope could slide into, with every end where it was. So does every other move but crossing. "Could slide" means that the braid's Dynnikov coordinates are unchanged (src/rope_law.stet). That those tell all braids apart is a published theorem, which is taken on trust.
+- A pull leaves no loose loop, where two lines cross twice running with the same one on top, whatever other lines do meanwhile. That covers any two such crossings that are laid out side by side in the picture's columns.
+- If you cross a line, come straight back on the same side and pull, you have no more crossings than before. If you walk back a tight tangle's latest crossings, latest first, a pull removes exactly those.
+
+**Puzzles**
+- Every seed gives a puzzle on every beach, and making it ends without a panic. Its tangle is tight, and at most 14 crossings wide.
+- The puzzle's solution, which is the storm's moves reversed with the pulls and coils put in, is accepted move by move and saves every boat before the tide. No check at run time is involved.
+
+**Taking back and the replay**
+- Taking back gives exactly the beach from before the last move that took time, and can be repeated back to minute 0. Restarting gives the same puzzle from its start.
+- Your beach changes only by a legal move, by taking back, or by starting a beach afresh.
+- The replay plays the solution, and ends with every boat saved. Nothing that's typed while it runs changes your beach or the moves that you can take back.
+
+The proofs assume that the program doesn't run out of memory or stack. A pull recurses about once for each crossing, and a minute adds at most one.
 
 ## What's only tested
-The picture, the keys, taking moves back, that the tide lets every legal move on dry sand through unchanged, and that the order of work matters on later beaches. So is how much a pull finds: it slides loops past other lines, but isn't promised to reach the fewest crossings possible.
+- The screen. Tests follow each line across the finished screen, and compare its overs, unders, color and countdown with the beach. They also check that a new tangle shows whole in 80 columns.
+- The keys, the wording, and going on to the next beach.
+- That every line starts out crossed, and that the order of work matters on later beaches.
+- That a pull also slides loops past a third line. It's proved to follow the search that src/slack.stet describes, but what that finds beyond loose loops is only tested. It isn't promised to reach the fewest crossings possible.
