@@ -199,7 +199,7 @@ pub fn App.go_on(edit self) {
 
 pub fn App.start_replay(edit self) {
   claim self == App { ..old self, replay: @replay }
-  claim @replay is some(replay) and replay.beach == @puzzle.start
+  claim @replay is some(replay) and replay.beach == @puzzle.start and replay.moves_made == 0
 
   @replay = Replay { beach: @puzzle.start, moves_made: 0 }
 }

@@ -5,7 +5,7 @@ import random { Rng }
 import ./beach { Beach, Tide }
 import ./moorings { LineCount, Moorings, Move, Pass }
 import ./plan { Stage, is_winning, stage_before, stage_for }
-import ./slack { cancels, is_tight }
+import ./slack { is_tight }
 import ./tangle { Crossing, Heading, Row }
 
 // Each line adds `crossings_per_line`, or fewer near the top, where it has little to cross. The

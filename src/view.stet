@@ -20,6 +20,9 @@ const working_columns = 3
 
 // This runs again after every key or timer, so it changes the state only inside a handler.
 pub fn show(edit app: App) {
+  // During a replay, no key and no tick of a timer touches the player's own work.
+  claim if (old app).replay is not none { has_same_work(old app, app) }
+
   if ui.is_pressed(:char('q')) { ui.quit() }
   ui.with_size((columns, rows) => {
     min_rows = scene.height_for(app.level.lines) + text_rows
@@ -54,9 +57,6 @@ fn handle_keys(edit app: App) {
 }
 
 fn run_replay(edit app: App) {
-  // No key and no tick of the timer touches the player's own work.
-  claim has_same_work(old app, app)
-
   if ui.every("replay", replay_period) { app.advance_replay() }
   if is_typed('s') or ui.is_pressed(:escape) { app.stop_replay() }
 }
