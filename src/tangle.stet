@@ -89,6 +89,7 @@ fn tugged(crossings: [Crossing]) -> List<Crossing> {
       result == crossings[..crossings.size - 2 * count] and is_tight(result)
     }
   } by {
+    // What's left is the inner part of a tight tangle, so the next tug won't change it.
     slack.tight_all_along(crossings[..crossings.size - count], crossings.size - 2 * count)
   }
 
