@@ -66,3 +66,13 @@ test "the fisher keeps hold of the same line through every crossing and pull" (
     }
   }
 }
+
+test "a line that's carried out over two others, and back over them once they're twisted, coils" {
+  out: List<Move> = [:pick_up, :cross(:down, :over), :cross(:down, :over), :put_down, :walk(:up)]
+  twist: List<Move> = [:pick_up, :cross(:up, :under), :cross(:down, :over), :cross(:up, :under)]
+  to_end: List<Move> = [:put_down, :walk(:down), :walk(:down)]
+  back: List<Move> = [:pick_up, :cross(:up, :over), :cross(:up, :over)]
+  moorings = after(3, out + twist + to_end + back + [Move.pull, :coil])
+  expect moorings.is_coiled == [true, false, false]
+  expect moorings.crossings == crossings_of("1v 1v 1v")
+}

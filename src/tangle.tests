@@ -53,6 +53,11 @@ test "a loop slides past a line that lies over it or under it" {
   expect pulls_to("0v 1v 0v 1^ 0^ 1^", "")
 }
 
+test "a loop slides across a hook that lies under it" {
+  expect pulls_to("1v 0v 0v 1^ 0^", "0^ 1v 1v")
+  expect pulls_to("0v 1v 0v 0v 1^", "1v 1v 0v")
+}
+
 test "a plait holds, although any two of its lines would come apart without the third" {
   plait = "0v 1^ 0v 1^ 0v 1^"
   expect pulls_to(plait, plait)
