@@ -1,9 +1,9 @@
 // The state of the game, and what the player can do to it. This knows nothing about keys or cells.
 import ./beach { Beach, follows }
-import ./moorings { Move, Pass, Refusal }
+import ./moorings { Move, Refusal }
 import ./plan { is_winning }
 import ./storm { Level, Puzzle, Seed }
-import ./tangle { Heading, Row }
+import ./tangle { Heading, Pass, Row }
 
 // What the last thing that the player did came to, if that isn't plain from the picture.
 pub type News = refused(Refusal) | slid_free(Size) | coiled(Row) | nothing_to_take_back

@@ -1,11 +1,10 @@
 // The lines on the sand, the fisher at their free ends, and the moves that the fisher can make.
 // There's no tide here, so a storm can make the same moves.
 import ./rope_law { at_ends }
-import ./slack { has_loose_loop, is_tight, is_walked_back }
-import ./tangle { Crossing, Gap, Heading, Row, max_lines, uses_gap }
+import ./slack { has_loose_line, has_loose_loop, is_tight, is_walked_back }
+import ./tangle { Crossing, Gap, Heading, Pass, Row, max_lines, uses_gap }
 
 pub type LineCount = Int where 2 <= it <= max_lines
-pub type Pass = over | under
 
 pub type Move =
   | walk(Heading)  // to the next row, with empty hands
@@ -125,13 +124,14 @@ spec fn row_on_top(crossing: Crossing) -> Int {
   if crossing.top is :down { crossing.gap } else { crossing.gap + 1 }
 }
 
-// Real rope could slide from the one to the other, and every loop and walked-back crossing has
-// gone.
+// Real rope could slide from the one to the other, and every loose loop, loose line and
+// walked-back crossing has gone.
 spec fn is_pulled_tight(before: [Crossing], after: [Crossing]) -> Bool {
   at_ends(after) == at_ends(before)
     and after.size <= before.size - 2
     and is_tight(after)
     and not has_loose_loop(after)
+    and not has_loose_line(after)
     and every count: Size {
       if is_walked_back(before, count) { after == before[..before.size - 2 * count] }
     }
@@ -145,10 +145,11 @@ pub fn Moorings.play(edit self, move: Move) {
     lines_follow(old self, move, self) and @fisher == (old self).row_after(move)
   }
 
-  // Only crossing changes the tangle in a way that real rope couldn't, and a loop can always be
-  // pulled out.
+  // Only crossing changes the tangle in a way that real rope couldn't, and a loose loop or line
+  // can always be pulled out.
   claim if move is not :cross(_, _) { at_ends(@crossings) == at_ends(old @crossings) }
   claim if move is :pull and has_loose_loop(old @crossings) { succeeds }
+  claim if move is :pull and has_loose_line(old @crossings) { succeeds }
   claim never panics except ["deep recursion"]
 
   match move {

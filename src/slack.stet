@@ -1,5 +1,5 @@
 // How much a pull has to find. Only claims use this. What a pull may do at all is in rope_law.
-import ./tangle { Crossing, Gap }
+import ./tangle { Crossing, Gap, Pass, Row, uses_gap }
 
 pub spec fn share_a_row(a: Crossing, b: Crossing) -> Bool { a.gap - 1 <= b.gap <= a.gap + 1 }
 
@@ -18,6 +18,34 @@ pub spec fn closes_loop(crossings: [Crossing], added: Crossing) -> Bool {
 // Somewhere, a line crosses another and comes straight back on the same side of it.
 pub spec fn has_loose_loop(crossings: [Crossing]) -> Bool {
   any at in 0..crossings.size { closes_loop(crossings[..at], crossings[at]) }
+}
+
+// The line that ends in `row` lies on the `pass` side of all that it crosses, right back to its
+// boat in row `home`. No line from above that row crosses one from below it, so real rope could be
+// lifted off and laid straight along it.
+spec fn lies_loose(crossings: [Crossing], row: Int, home: Int, pass: Pass) -> Bool {
+  last = crossings.last() else return row == home
+  earlier = crossings[..crossings.size - 1]
+  is_down_on_this_side = (last.top is :down) == (pass is :over)
+  if row == last.gap + 1 {
+    return is_down_on_this_side and lies_loose(earlier, row - 1, home, pass)
+  }
+
+  if row == last.gap {
+    return not is_down_on_this_side and lies_loose(earlier, row + 1, home, pass)
+  }
+
+  lines_above = if last.gap < row { last.gap } else { last.gap - 1 }
+  lines_above + 1 != home and lies_loose(earlier, row, home, pass)
+}
+
+// Some line only lies on top of the others, or only beneath, and ends in its boat's row. Nothing
+// holds it, and yet it has crossings, so it can't be coiled.
+pub spec fn has_loose_line(crossings: [Crossing]) -> Bool {
+  any row: Row, pass: Pass {
+    lies_loose(crossings, row, row, pass)
+      and (uses_gap(crossings, row - 1) or uses_gap(crossings, row))
+  }
 }
 
 // The last crossing of this gap and all the others, unless one of its lines is crossed further out.

@@ -3,10 +3,10 @@
 // moves frees the lowest line first, and the tide is timed to follow just behind.
 import random { Rng }
 import ./beach { Beach, Tide }
-import ./moorings { LineCount, Moorings, Move, Pass }
+import ./moorings { LineCount, Moorings, Move }
 import ./plan { Stage, is_winning, stage_before, stage_for }
 import ./slack { is_tight }
-import ./tangle { Crossing, Heading, Row }
+import ./tangle { Crossing, Heading, Pass, Row }
 
 // Each line adds `crossings_per_line`, or fewer near the top, where it has little to cross. The
 // tide leaves `spare_minutes` more than the reversal takes, and `spare_percent` of that time on

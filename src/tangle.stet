@@ -4,7 +4,8 @@
 // and has a free end on the right. A tangle is the list of their crossings, from the boats outward.
 import ./rope_law { at_ends, past }
 import ./slack {
-  are_opposite, cancels, has_loose_loop, is_tight, is_walked_back, share_a_row, slid_out,
+  are_opposite, cancels, has_loose_line, has_loose_loop, is_tight, is_walked_back, share_a_row,
+  slid_out,
 }
 
 pub const max_lines = 7
@@ -16,6 +17,9 @@ pub type Gap = Int where 0 <= it < max_lines - 1
 
 // The way that a line runs through a gap, as it's followed from its boat toward its free end.
 pub type Heading = up | down
+
+// The side on which one line passes another.
+pub type Pass = over | under
 
 // The lines on either side of a gap change rows there. The one that's heading `top` lies on top.
 pub data Crossing { gap: Gap, top: Heading }
@@ -54,6 +58,7 @@ pub fn tightened(crossings: [Crossing]) -> List<Crossing> {
   }
 
   claim is_tight(result) and not has_loose_loop(result) by { slack.tight_has_no_loop(result) }
+  claim not has_loose_line(result)
 
   // Crossings that were walked back all go, and the rest stay just as they were.
   claim every count: Size {

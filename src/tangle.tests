@@ -145,3 +145,41 @@ test "nor does it on long tangles of a few lines" {
     expect tightened(tightened(before)) == tightened(before)
   }
 }
+
+fn carry(edit crossings: List<Crossing>, edit row: Int, to: Int, pass: Pass) {
+  while row != to {
+    heading: Heading = if row < to { :down } else { :up }
+    next = if row < to { row + 1 } else { row - 1 }
+    top = if pass is :over { heading } else { heading.opposite() }
+    crossings.push(Crossing { gap: Gap(min(row, next)), top })
+    row = next
+  }
+}
+
+// One line wanders away from row `home` and back, always on the same side of the others. Meanwhile
+// those above that row tangle with each other, and so do those below it.
+fn with_wandering_line(lines: Int, home: Int, pass: Pass, edit rng: random.Rng) -> List<Crossing> {
+  var crossings = List<Crossing>(), row = home
+  for _ in 0..rng.below(16) {
+    carry(edit crossings, edit row, rng.below(lines), pass)
+    upper = rng.below(lines - 2)  // This counts only the other lines.
+    if upper + 1 == home or upper + 1 == row { continue }
+    for _ in 0..=rng.below(3) {
+      gap = Gap(if upper < row { upper } else { upper + 1 })
+      crossings.push(Crossing { gap, top: Heading.all[rng.below(2)] })
+    }
+  }
+
+  carry(edit crossings, edit row, home, pass)
+  crossings
+}
+
+test "one pull clears a line that only lies on top of the others, or only beneath" {
+  lines = each(3..=max_lines)
+  var rng = random.new(lines)
+  for _ in 0..400 {
+    home = Row(rng.below(lines))
+    before = with_wandering_line(lines, home, Pass.all[rng.below(2)], edit rng)
+    expect not tightened(before).any(crossing => crossing.touches(home))
+  }
+}
