@@ -1,5 +1,5 @@
 // How much a pull has to find. Only claims use this. What a pull may do at all is in rope_law.
-import ./tangle { Crossing, Gap, Pass, Row, uses_gap }
+import ./tangle { Crossing, Gap, Heading, Pass, Row, uses_gap }
 
 pub spec fn share_a_row(a: Crossing, b: Crossing) -> Bool { a.gap - 1 <= b.gap <= a.gap + 1 }
 
@@ -51,6 +51,11 @@ pub spec fn has_loose_line(crossings: [Crossing]) -> Bool {
 // The last crossing of this gap and all the others, unless one of its lines is crossed further out.
 pub spec fn slid_out(crossings: [Crossing], gap: Gap) -> ([Crossing], Crossing)? {
   claim if result is some((others, _)) { others.size == crossings.size - 1 }
+  claim every top: Heading {
+    if result is some((others, _)) and twists_one_way(crossings, top) {
+      twists_one_way(others, top)
+    }
+  }
 
   last = crossings.last() else return none
   earlier = crossings[..crossings.size - 1]
@@ -114,15 +119,21 @@ pub proof fn tight_has_no_loop(crossings: [Crossing]) {
   }
 }
 
-// Stepping over and ducking under can't both make a crossing that a pull removes.
-pub proof fn one_side_holds(crossings: [Crossing], gap: Gap) {
-  claim not (cancels(crossings, Crossing { gap, top: :up })
-    and cancels(crossings, Crossing { gap, top: :down }))
+pub spec fn twists_one_way(crossings: [Crossing], top: Heading) -> Bool {
+  every crossing in crossings { crossing.top == top }
+}
+
+// A crossing can only go along with one that twists the other way.
+pub proof fn one_way_holds(crossings: [Crossing], added: Crossing) {
+  require twists_one_way(crossings, added.top)
+  claim not cancels(crossings, added)
   decreases crossings.size
 
   if crossings.last() is some(last) {
     earlier = crossings[..crossings.size - 1]
-    one_side_holds(earlier, gap)
-    if slid_out(earlier, gap) is some((before, _)) { one_side_holds(before, last.gap) }
+    one_way_holds(earlier, added)
+    if slid_out(earlier, added.gap) is some((before, _)) {
+      one_way_holds(before, Crossing { gap: last.gap, top: added.top })
+    }
   }
 }

@@ -31,9 +31,6 @@ pub const max_columns = 14
 // About nine hurricanes in ten are too wide, so no seed is expected to come near this many draws.
 const max_draws = 1000
 
-// With this few crossings for each line, a tangle fits even if no two of them share a column.
-const gentle_crossings = 2
-
 pub type Puzzle { pub readonly start: Beach, pub readonly solution: List<Move> }
   claim @start.minute == 0 and is_winning(@start, @solution)
 
@@ -90,28 +87,29 @@ spec fn Storm.is_over(self, lines: Int) -> Bool {
   @moorings.rows() == lines and @stage().lines == lines and @stage().tension is not :loose
 }
 
-// Draws storms until one fits the screen, and settles for a gentle one if none of them does.
+// The storm came to a crossing that a pull would remove, whichever side it passed on.
+type NoSideHolds {}
+
+// Draws storms until one is tight and fits the screen, or else settles for a gentle one.
 fn narrow_storm(level: Level, draws: Size, edit rng: Rng) -> Storm {
   claim result.is_over(level.lines)
   claim tangle.column_count(result.moorings.crossings) <= max_columns
 
   for _ in 0..draws {
-    storm = blow(level.lines, level.crossings_per_line, edit rng)
+    storm = blow(level.lines, level.crossings_per_line, edit rng) catch _ { continue }
     if tangle.column_count(storm.moorings.crossings) <= max_columns { return storm }
   }
 
-  blow(level.lines, gentle_crossings, edit rng)
+  gentle_storm(level.lines)
 }
 
 fn blow(lines: LineCount, crossings_per_line: Size, edit rng: Rng) -> Storm {
   proved require crossings_per_line > 0
-  claim result.is_over(lines)
-  claim result.moorings.crossings.size <= (lines - 1) * crossings_per_line
+  claim if succeeds { result.is_over(lines) }
 
   var storm = Storm { moorings: Moorings.new(lines), solution: [:coil] }
   for lowest in 1..lines {
     invariant storm.stage().lines == lowest and storm.stage().tension is not :loose
-    invariant storm.moorings.crossings.size <= (lowest - 1) * crossings_per_line
 
     storm.walk_to(lowest)
     storm.take_up_line()
@@ -119,6 +117,30 @@ fn blow(lines: LineCount, crossings_per_line: Size, edit rng: Rng) -> Storm {
   }
 
   // The fisher comes down from the dunes, past the crossings that can wait.
+  storm.walk_to(0)
+  storm
+}
+
+// Hooks each line once around the one above it. Every hook twists the same way, so they all hold.
+fn gentle_storm(lines: LineCount) -> Storm {
+  claim result.is_over(lines)
+  claim result.moorings.crossings.size == 2 * (lines - 1)
+
+  var storm = Storm { moorings: Moorings.new(lines), solution: [:coil] }
+  for lowest in 1..lines {
+    invariant storm.stage().lines == lowest and storm.stage().tension is not :loose
+    invariant storm.moorings.crossings.size == 2 * (lowest - 1)
+    invariant slack.twists_one_way(storm.moorings.crossings, :up)
+
+    storm.walk_to(lowest)
+    storm.take_up_line()
+    storm.play(:pick_up)
+    proof slack.one_way_holds(storm.moorings.crossings, Crossing { gap: lowest - 1, top: :up })
+    storm.play(:cross(:up, :over))
+    proof slack.one_way_holds(storm.moorings.crossings, Crossing { gap: lowest - 1, top: :up })
+    storm.play(:cross(:down, :under))
+  }
+
   storm.walk_to(0)
   storm
 }
@@ -140,9 +162,13 @@ fn Storm.take_up_line(edit self) {
 fn Storm.tangle_in(edit self, lowest: Row, count: Size, edit rng: Rng) {
   proved require lowest > 0, count > 0, @stage().lines == lowest + 1, @moorings.fisher == lowest
   proved require @stage().tension is :loose
-  claim @moorings.rows() == (old @moorings).rows() and @moorings.fisher <= lowest
-  claim @stage().lines == lowest + 1 and @stage().tension is :either
-  claim @moorings.crossings.size == (old @moorings).crossings.size + count
+  claim if succeeds {
+    @moorings.rows() == (old @moorings).rows()
+      and @moorings.fisher <= lowest
+      and @stage().lines == lowest + 1
+      and @stage().tension is :either
+      and @moorings.crossings.size == (old @moorings).crossings.size + count
+  }
 
   var highest = lowest
   for made in 0..count {
@@ -199,19 +225,24 @@ fn Storm.cross_tightly(edit self, heading: Heading, wanted: Pass) {
   proved require @moorings.is_carrying, @stage().tension is not :taut
   proved require @moorings.fisher < @stage().lines,
     0 <= @moorings.row_after(:cross(heading, wanted)) < @stage().lines
-  claim @moorings.rows() == (old @moorings).rows()
-  claim @moorings.fisher == (old @moorings).row_after(:cross(heading, wanted))
-  claim @moorings.crossings.size == (old @moorings).crossings.size + 1
-  claim @stage().lines == (old self).stage().lines and @stage().tension is :either
-
-  var trial = copy @moorings
-  trial.play(:cross(heading, wanted)) catch refusal {
-    panic("the storm's move was refused: {refusal}")
+  claim if succeeds {
+    @moorings.rows() == (old @moorings).rows()
+      and @moorings.fisher == (old @moorings).row_after(:cross(heading, wanted))
+      and @moorings.crossings.size == (old @moorings).crossings.size + 1
+      and @stage().lines == (old self).stage().lines
+      and @stage().tension is :either
   }
 
-  holds = tangle.tightened(trial.crossings) == trial.crossings
-  proof slack.one_side_holds(@moorings.crossings, min(@moorings.fisher, trial.fisher))
-  @play(:cross(heading, if holds { wanted } else if wanted is :over { :under } else { :over }))
+  if @stays_tight(:cross(heading, wanted)) { return @play(:cross(heading, wanted)) }
+  other: Move = :cross(heading, if wanted is :over { :under } else { :over })
+  if not @stays_tight(other) { fail NoSideHolds {} }
+  @play(other)
+}
+
+fn Storm.stays_tight(self, move: Move) -> Bool {
+  var trial = copy @moorings
+  trial.play(move) catch refusal { panic("the storm's move was refused: {refusal}") }
+  tangle.tightened(trial.crossings) == trial.crossings
 }
 
 fn Storm.walk_to(edit self, row: Row) {

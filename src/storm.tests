@@ -29,7 +29,8 @@ test "a seed that a player has noted still gives the same beach" {
 test "when every draw is too wide, a gentle storm blows instead" {
   var rng = random.new(7)  // Its first hurricane takes 17 columns.
   gentle = narrow_storm(:hurricane, 1, edit rng)
-  expect gentle.moorings.rows() == 7 and gentle.moorings.crossings.size == 12
+  expect gentle.moorings.rows() == 7
+  expect gentle.moorings.crossings == crossings_of("0^ 0^ 1^ 1^ 2^ 2^ 3^ 3^ 4^ 4^ 5^ 5^")
 
   start = Beach.new(gentle.moorings, tide_behind(gentle.solution, :hurricane))
   expect saves_every_boat(start, gentle.solution)
