@@ -42,6 +42,7 @@ These hold of the game's state (src/app.stet), with the tide included. The proof
 **Pulling**
 - A pull leaves a tangle that real rope could slide into, with every end where it was. So does every other move but crossing. "Could slide" means that the braid's Dynnikov coordinates are unchanged (src/rope_law.stet). That those tell all braids apart is a published theorem, which is taken on trust.
 - A pull leaves no loose loop, where two lines cross twice running with the same one on top, whatever other lines do meanwhile. That covers any two such crossings that are laid out side by side in the picture's columns.
+- Nor does a pull leave any crossing on a loose line, and it's never refused while there's one to clear. A line is loose if it ends in its boat's row and is on top of all that it crosses, or beneath, and no line from above that row crosses one from below.
 - If you cross a line, come straight back on the same side and pull, you have no more crossings than before. If you walk back a tight tangle's latest crossings, latest first, a pull removes exactly those.
 
 **Puzzles**
@@ -59,4 +60,4 @@ The proofs assume that the program doesn't run out of memory or stack. A pull re
 - The screen. Tests follow each line across the finished screen, and compare its overs, unders, color and countdown with the beach. They also check that a new tangle shows whole in 80 columns.
 - The keys, the wording, and going on to the next beach.
 - That every line starts out crossed, and that the order of work matters on later beaches.
-- That a pull also slides loops past a third line. It's proved to follow the search that src/slack.stet describes, but what that finds beyond loose loops is only tested. It isn't promised to reach the fewest crossings possible.
+- That a pull also slides loops past other lines and their hooks, that a line which is loose before a pull is clear after it, and that a pull never makes two lines cross more often. Which crossings it looks for is defined by its own search (src/slack.stet), and so is "tight" above. It doesn't always reach the fewest crossings possible (see NOTES.md).

@@ -5,7 +5,7 @@
 // it leaves them so, and the lemmas here show that the real beach then goes along with the plan.
 import ./beach { Beach, follows, minutes_for }
 import ./moorings { Moorings, Move, lines_follow }
-import ./slack { cancels, is_tight, is_walked_back }
+import ./slack { gives_way, is_tight, is_walked_back }
 import ./tangle { Crossing, max_lines }
 
 // Whether there have to be crossings that were walked back and not yet pulled out. A pull needs
@@ -67,7 +67,7 @@ pub spec fn stage_before(move: Move, after: Stage) -> Stage? {
         top: if pass is :over { heading.opposite() } else { heading },
       }
 
-      if after.tension is :taut or cancels(after.crossings, undone) { return none }
+      if after.tension is :taut or gives_way(after.crossings, undone) { return none }
       Stage { ..after, crossings: after.crossings + [undone], fisher: from, tension: :either }
     }
     :pull => if after.tension is :loose { none } else { Stage { ..after, tension: :loose } }

@@ -6,7 +6,7 @@
 // line through another does. The bands are described by Dynnikov's coordinates, which are known to
 // tell any two different braids apart (Dehornoy, "Efficient solutions to the braid isotopy
 // problem", 2008).
-import ./tangle { Crossing, max_lines }
+import ./tangle { Crossing, Pass, Row, max_lines }
 
 // The line that's in one row, and how the bands pass it.
 pub spec data Bands { line: Int, x: Int, y: Int }
@@ -71,6 +71,23 @@ pub spec fn at_boats() -> [Bands] {
 
 pub spec fn at_ends(crossings: [Crossing]) -> [Bands] { past_all(at_boats(), crossings) }
 
+// The crossing that a line makes when it's carried from this row to the next one toward `to`.
+spec fn first_crossing(from: Row, to: Row, pass: Pass) -> Crossing {
+  Crossing {
+    gap: if from < to { from } else { max(from - 1, 0) },
+    top: if (from < to) == (pass is :over) { :down } else { :up },
+  }
+}
+
+// Pushes the bands past a line that's carried between two rows, on one side of all the others.
+pub spec fn carried(rows: [Bands], from: Row, to: Row, pass: Pass) -> [Bands] {
+  decreases (to - from).abs()
+
+  if from == to { return rows }
+  next: Row = if from < to { from + 1 } else { from - 1 }
+  carried(past(rows, first_crossing(from, to, pass)), next, to, pass)
+}
+
 // The law isn't an empty one. It tells over from under, and knows that a hook and a plait hold.
 pub proof fn real_tangles_hold() {
   spec over = Crossing { gap: 0, top: :down }
@@ -107,6 +124,55 @@ pub proof fn triangle_turns(rows: [Bands], a: Crossing, b: Crossing, c: Crossing
     g = min(a.gap, b.gap)
     triple_turns(rows[g], rows[g + 1], rows[g + 2], a.top is :down, b.top is :down, c.top is :down)
     triple_turns(rows[g], rows[g + 1], rows[g + 2], c.top is :down, b.top is :down, a.top is :down)
+  }
+}
+
+// A line that keeps to one side may as well go straight to where it ends up.
+pub proof fn carries_join(rows: [Bands], from: Row, via: Row, to: Row, pass: Pass) {
+  claim carried(carried(rows, from, via, pass), via, to, pass) == carried(rows, from, to, pass)
+  decreases (via - from).abs()
+
+  if from != via {
+    next: Row = if from < via { from + 1 } else { from - 1 }
+    step = first_crossing(from, via, pass)
+    carries_join(past(rows, step), next, via, to, pass)
+    if to == from or (from < to) != (from < via) {
+      loop_slides_off(rows, step, first_crossing(next, to, pass))
+    }
+  }
+}
+
+// How many of the other lines lie above a crossing that the line in `row` has no part in.
+spec fn lines_above(crossing: Crossing, row: Row) -> Int {
+  if crossing.gap < row { crossing.gap } else { crossing.gap - 1 }
+}
+
+// Two other lines may cross before a line is carried past them, or after.
+pub proof fn carry_slides_across(
+  rows: [Bands],
+  from: Row,
+  before: Crossing,
+  to: Row,
+  after: Crossing,
+  pass: Pass,
+) {
+  require not before.touches(from), not after.touches(to)
+  require lines_above(before, from) == lines_above(after, to), before.top == after.top
+  claim carried(past(rows, before), from, to, pass) == past(carried(rows, from, to, pass), after)
+  decreases (to - from).abs()
+
+  if from != to {
+    next: Row = if from < to { from + 1 } else { from - 1 }
+    step = first_crossing(from, to, pass)
+    if before.touches(next) {
+      beyond: Row = if from < to { from + 2 } else { from - 2 }
+      second = first_crossing(next, to, pass)
+      triangle_turns(rows, before, step, second)
+      carry_slides_across(past(past(rows, step), second), beyond, after, to, after, pass)
+    } else {
+      distant_crossings_swap(rows, before, step)
+      carry_slides_across(past(rows, step), next, before, to, after, pass)
+    }
   }
 }
 

@@ -79,11 +79,68 @@ pub spec fn cancels(crossings: [Crossing], added: Crossing) -> Bool {
   not is_threaded and cancels(before, Crossing { gap: last.gap, top: added.top })
 }
 
+// The line that leaves this crossing in `row` passed on this side.
+spec fn is_on_side(crossing: Crossing, row: Int, pass: Pass) -> Bool {
+  (row > crossing.gap) == ((crossing.top is :down) == (pass is :over))
+}
+
+// Where the line in `row` can be while two others cross, if it would rather be in row `wanted`.
+spec fn row_beside(crossing: Crossing, row: Int, wanted: Int) -> Int {
+  if crossing.gap < row and wanted == crossing.gap + 1 { return wanted + 1 }
+  if crossing.gap > row and wanted == crossing.gap { wanted - 1 } else { wanted }
+}
+
+// Where the line in `row` would still be, if it had put off each crossing for as long as it could,
+// ever since it was last on the other side of a line.
+pub spec fn row_held_back(crossings: [Crossing], row: Int, pass: Pass) -> Int {
+  last = crossings.last() else return row
+  earlier = crossings[..crossings.size - 1]
+  if row != last.gap and row != last.gap + 1 {
+    return row_beside(last, row, row_held_back(earlier, row, pass))
+  }
+
+  if is_on_side(last, row, pass) {
+    row_held_back(earlier, 2 * last.gap + 1 - row, pass)
+  } else {
+    row
+  }
+}
+
+// The line in `row` is going on to row `to`. If it put off its earlier crossings and brought these
+// forward, then at some point it would be crossing a line only to come straight back.
+pub spec fn has_slack(crossings: [Crossing], row: Int, to: Int, pass: Pass) -> Bool {
+  decreases crossings.size
+
+  if to == row { return false }
+  from = row_held_back(crossings, row, pass)
+  if max(from, to) < row or row < min(from, to) { return true }
+
+  last = crossings.last() else return false
+  earlier = crossings[..crossings.size - 1]
+  if row != last.gap and row != last.gap + 1 {
+    return has_slack(earlier, row, row_beside(last, row, to), pass)
+  }
+
+  is_on_side(last, row, pass) and has_slack(earlier, 2 * last.gap + 1 - row, to, pass)
+}
+
+// One of the two lines that make `added` has slack on the side that it passes.
+pub spec fn takes_up_slack(crossings: [Crossing], added: Crossing) -> Bool {
+  is_down_on_top = added.top is :down
+  has_slack(crossings, added.gap, added.gap + 1, if is_down_on_top { :over } else { :under })
+    or has_slack(crossings, added.gap + 1, added.gap, if is_down_on_top { :under } else { :over })
+}
+
+// A pull would remove something on account of `added`.
+pub spec fn gives_way(crossings: [Crossing], added: Crossing) -> Bool {
+  cancels(crossings, added) or takes_up_slack(crossings, added)
+}
+
 // A pull would remove nothing.
 pub spec fn is_tight(crossings: [Crossing]) -> Bool {
   last = crossings.last() else return true
   earlier = crossings[..crossings.size - 1]
-  is_tight(earlier) and not cancels(earlier, last)
+  is_tight(earlier) and not gives_way(earlier, last)
 }
 
 // The tangle was tight, and since then its last `count` crossings have been walked back, outermost
@@ -119,6 +176,40 @@ pub proof fn tight_has_no_loop(crossings: [Crossing]) {
   }
 }
 
+proof fn loose_line_stays_home(crossings: [Crossing], row: Int, home: Int, pass: Pass) {
+  claim if lies_loose(crossings, row, home, pass) { row_held_back(crossings, row, pass) == home }
+
+  if crossings.last() is some(last) {
+    from = if row == last.gap or row == last.gap + 1 { 2 * last.gap + 1 - row } else { row }
+    loose_line_stays_home(crossings[..crossings.size - 1], from, home, pass)
+  }
+}
+
+// A loose line's last crossing takes it home, where it could have been all along.
+proof fn loose_line_is_clear(crossings: [Crossing], home: Int, pass: Pass) {
+  claim if is_tight(crossings) and lies_loose(crossings, home, home, pass) {
+    not uses_gap(crossings, home - 1) and not uses_gap(crossings, home)
+  }
+
+  if crossings.last() is some(last) {
+    earlier = crossings[..crossings.size - 1]
+    loose_line_is_clear(earlier, home, pass)
+    loose_line_stays_home(earlier, 2 * last.gap + 1 - home, home, pass)
+  }
+}
+
+pub proof fn tight_has_no_loose_line(crossings: [Crossing]) {
+  claim if is_tight(crossings) { not has_loose_line(crossings) }
+
+  prove every row: Row, pass: Pass {
+    if is_tight(crossings) and lies_loose(crossings, row, row, pass) {
+      not uses_gap(crossings, row - 1) and not uses_gap(crossings, row)
+    }
+  } by {
+    loose_line_is_clear(crossings, row, pass)
+  }
+}
+
 pub spec fn twists_one_way(crossings: [Crossing], top: Heading) -> Bool {
   every crossing in crossings { crossing.top == top }
 }
@@ -126,14 +217,53 @@ pub spec fn twists_one_way(crossings: [Crossing], top: Heading) -> Bool {
 // A crossing can only go along with one that twists the other way.
 pub proof fn one_way_holds(crossings: [Crossing], added: Crossing) {
   require twists_one_way(crossings, added.top)
+  claim not gives_way(crossings, added)
+
+  one_way_never_cancels(crossings, added)
+  one_way_has_no_slack(
+    crossings,
+    added.top,
+    added.gap,
+    added.gap + 1,
+    if added.top is :down { :over } else { :under },
+  )
+  one_way_has_no_slack(
+    crossings,
+    added.top,
+    added.gap + 1,
+    added.gap,
+    if added.top is :down { :under } else { :over },
+  )
+}
+
+proof fn one_way_never_cancels(crossings: [Crossing], added: Crossing) {
+  require twists_one_way(crossings, added.top)
   claim not cancels(crossings, added)
   decreases crossings.size
 
   if crossings.last() is some(last) {
     earlier = crossings[..crossings.size - 1]
-    one_way_holds(earlier, added)
+    one_way_never_cancels(earlier, added)
     if slid_out(earlier, added.gap) is some((before, _)) {
-      one_way_holds(before, Crossing { gap: last.gap, top: added.top })
+      one_way_never_cancels(before, Crossing { gap: last.gap, top: added.top })
     }
+  }
+}
+
+// While a line keeps to one side it can only head one way, so it never comes back.
+proof fn one_way_has_no_slack(crossings: [Crossing], top: Heading, row: Int, to: Int, pass: Pass) {
+  require twists_one_way(crossings, top)
+
+  spec from = row_held_back(crossings, row, pass)
+  claim if (top is :down) == (pass is :over) {
+    from <= row and if row <= to { not has_slack(crossings, row, to, pass) }
+  } else {
+    from >= row and if row >= to { not has_slack(crossings, row, to, pass) }
+  }
+
+  if crossings.last() is some(last) {
+    earlier = crossings[..crossings.size - 1]
+    one_way_has_no_slack(earlier, top, row, row_beside(last, row, to), pass)
+    one_way_has_no_slack(earlier, top, 2 * last.gap + 1 - row, to, pass)
   }
 }

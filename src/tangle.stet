@@ -4,9 +4,10 @@
 // and has a free end on the right. A tangle is the list of their crossings, from the boats outward.
 import ./rope_law { at_ends, past }
 import ./slack {
-  are_opposite, cancels, has_loose_line, has_loose_loop, is_tight, is_walked_back, share_a_row,
-  slid_out,
+  are_opposite, cancels, gives_way, has_loose_line, has_loose_loop, is_tight, is_walked_back,
+  share_a_row, slid_out,
 }
+import ./stretch
 
 pub const max_lines = 7
 
@@ -51,14 +52,14 @@ pub fn tightened(crossings: [Crossing]) -> List<Crossing> {
   // Real rope could slide from the one tangle to the other.
   claim at_ends(result) == at_ends(crossings)
 
-  // A pull only ever helps, and leaves no loose loop behind.
+  // A pull only ever helps, and leaves no loose loop or loose line behind.
   claim if is_tight(crossings) { result == crossings } else { result.size <= crossings.size - 2 }
   claim every gap: Gap {
     if uses_gap(result, gap) { uses_gap(crossings, gap) }
   }
 
   claim is_tight(result) and not has_loose_loop(result) by { slack.tight_has_no_loop(result) }
-  claim not has_loose_line(result)
+  claim not has_loose_line(result) by { slack.tight_has_no_loose_line(result) }
 
   // Crossings that were walked back all go, and the rest stay just as they were.
   claim every count: Size {
@@ -116,7 +117,7 @@ fn tugged(crossings: [Crossing]) -> List<Crossing> {
 
     prove every count: Size {
       if is_walked_back(crossings, count) {
-        cancels(tight, crossing) == (at >= crossings.size - count)
+        gives_way(tight, crossing) == (at >= crossings.size - count)
       }
     } by {
       slack.tight_all_along(
@@ -125,7 +126,8 @@ fn tugged(crossings: [Crossing]) -> List<Crossing> {
       )
     }
 
-    if canceled_by(tight, crossing) is some(rest) { tight = rest } else { tight.push(crossing) }
+    shorter = canceled_by(tight, crossing) else stretch.shortened(tight, crossing)
+    if shorter is some(rest) { tight = rest } else { tight.push(crossing) }
   }
 
   tight

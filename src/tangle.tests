@@ -109,6 +109,10 @@ fn times_on_top(crossings: [Crossing], top: Row, beneath: Row) -> Int {
 fn check_pull(before: [Crossing]) {
   after = tightened(before)
   expect windings(after) == windings(before)
+  check_only_removes(before, after)
+}
+
+fn check_only_removes(before: [Crossing], after: [Crossing]) {
   for top in 0..4 {
     for beneath in 0..4 {
       removed = times_on_top(before, top, beneath) - times_on_top(after, top, beneath)
@@ -126,6 +130,15 @@ test "so does a pull on each tangle of four lines with five crossings" {
   choices = crossings_of("0v 0^ 1v 1^ 2v 2^")
   for number in 0..6.pow(5) {
     check_pull(List.filled_by(5, at => choices[number / 6.pow(at) % 6]))
+  }
+}
+
+test "a pull never makes two lines cross more often, even in a long tangle" {
+  var rng = random.new(2)
+  for _ in 0..1000 {
+    before =
+      List.filled_by(18, _ => Crossing { gap: Gap(rng.below(3)), top: Heading.all[rng.below(2)] })
+    check_only_removes(before, tightened(before))
   }
 }
 
