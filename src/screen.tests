@@ -180,3 +180,9 @@ test "a loop that's on the screen goes, though other lines were crossed while it
   expect shows_loose_loop(screen_after(edit app, " jo j ju kk ko"), 5)
   expect not shows_loose_loop(screen_after(edit app, "p"), 5)
 }
+
+test "a tangle isn't cut while there's screen to spare" {
+  var app = App.new(:breeze, 1)
+  screen = screen_after(edit app, " oouo")
+  expect screen.find("┄") is none and screen.follow(0).meetings.size == 6
+}
