@@ -84,7 +84,13 @@ fn recorded(crossings: [Crossing], end: Int) -> (Int, List<Bool>) {
   (row, on_top)
 }
 
+// A crossing can be drawn in 4 cells, and the boats, the fisher and the countdown need 23.
+fn Screen.has_room_for(self, crossings: [Crossing]) -> Bool {
+  4 * tangle.column_count(crossings) + 23 <= @cells[0].size
+}
+
 fn check_screen(screen: Screen, beach: Beach) {
+  expect (screen.find("┄") is none) == screen.has_room_for(beach.moorings.crossings)
   expect screen.find("☺") == screen.y_of(beach.moorings.fisher)
   for row, is_coiled in beach.moorings.is_coiled {
     text = screen.text_at(screen.y_of(row))
@@ -135,6 +141,16 @@ test "the screen shows the beach whatever is typed" {
     } else {
       app.take_back()
     }
+  }
+}
+
+test "however a tangle grows, it's shown whole for as long as the screen has room" {
+  var app = App.new(each(Level.all), 5), rng = random.new(Int(app.level))
+  columns = each(80, 83, 101, 200)
+  var screen = screen_after(edit app, " ", (columns, 24))
+  while app.beach.outcome() is :unfinished {
+    check_screen(screen, app.beach)
+    screen = screen_after(edit app, if rng.chance(0.5) { "o" } else { "u" }, (columns, 24))
   }
 }
 
