@@ -22,7 +22,7 @@ SPEC.md is a short brief. These are the readings that were chosen, for the owner
 - An end can only be carried across another line, and not into a row whose line is coiled.
 - Nobody can walk into a flooded row. When the water reaches the fisher in an empty row, they step up one for free.
 - After a crossing the fisher keeps facing the same way, unless there's only a line to cross on the other side.
-- Every tangle starts tight, with every line crossed, and shows whole in 80 columns. The picture has room for up to three more columns of crossings. If play makes the tangle wider than that, the part nearest the boats is hidden behind `┄`.
+- Every tangle starts tight, with every line crossed, and shows whole in 80 columns. The picture widens as the tangle does, and then draws it more tightly. Only when the terminal has no more room, which is past 14 crossings in 80 columns, is the part nearest the boats hidden behind `┄`.
 - If 1,000 storms in a row are too wide to show or can't be kept tight, the beach gets a gentle one, with each line hooked once around the one above. No seed is known to need that.
 - Taking back also undoes any picking up or putting down since that move.
 - In a terminal that's too small for the beach, the game says so and takes no key but q.

@@ -5,10 +5,14 @@ import ./boats { Boat }
 import ./ropes_picture
 import ./tangle { Heading, Row }
 
-// `facing` is the way that the fisher is about to carry a line. `widest` is the number of columns
-// of crossings to make room for, which shouldn't change during play, or the picture would jump.
-// `swell` counts up as the waves roll.
-pub data Scene { beach: Beach, facing: Heading?, widest: Size, swell: Size }
+// `facing` is the way that the fisher is about to carry a line. `min_columns` is the number of
+// columns of crossings to keep room for, so that the picture only moves if the tangle outgrows
+// them. `swell` counts up as the waves roll.
+pub data Scene { beach: Beach, facing: Heading?, min_columns: Size, swell: Size }
+
+fn Scene.widest(self) -> Size {
+  max(@min_columns, tangle.column_count(@beach.moorings.crossings))
+}
 
 // The boats are on the left of the lines, and the fisher and the tide's countdown on the right.
 const boats_width = 11
@@ -36,7 +40,7 @@ fn Layout.ends(self) -> Int { @left + boats_width + @line_width }
 pub fn paint(edit frame: Frame, scene: Scene) {
   rows = scene.beach.moorings.rows()
   room = max(frame.columns - boats_width - ends_width, 0)
-  line_width = min(room, ropes_picture.width_for(scene.widest, :roomy))
+  line_width = min(room, ropes_picture.width_for(scene.widest(), :roomy))
   layout = Layout {
     left: (frame.columns - boats_width - line_width - ends_width) / 2,
     top: 2 + (frame.rows - height_for(rows)) / 2,
@@ -110,7 +114,7 @@ fn paint_ground(edit frame: Frame, scene: Scene, layout: Layout, y: Int) {
 
 fn paint_lines(edit frame: Frame, scene: Scene, layout: Layout) {
   ropes = scene.beach.moorings
-  scale = ropes_picture.scale_for(scene.widest, layout.line_width)
+  scale = ropes_picture.scale_for(scene.widest(), layout.line_width)
   for stroke in ropes_picture.strokes(ropes, layout.line_width, scale) {
     x = layout.left + boats_width + stroke.x
     put(edit frame, scene, layout, x, stroke.y, "{stroke.glyph}", Boat.in_row(stroke.line).paint)

@@ -4,7 +4,7 @@ import ./storm { Level, Seed }
 
 fn painted(beach: Beach, size: (Int, Int)) -> Text {
   var frame = Frame.new(size)
-  paint(edit frame, Scene { beach, facing: none, widest: storm.max_columns, swell: 0 })
+  paint(edit frame, Scene { beach, facing: none, min_columns: storm.max_columns, swell: 0 })
   frame.text()
 }
 

@@ -33,6 +33,9 @@ fn screen_after(edit app: App, keys: Str, size: (Int, Int) = (80, 24)) -> Screen
   Screen { cells }
 }
 
+// Blanks at the end of a line of text aren't listed, but the sand is painted right across.
+fn Screen.width(self) -> Size { @cells[@y_of(0)].size }
+
 fn Screen.text_at(self, y: Int) -> Text { @cells[y].map(cell => "{cell.glyph}").join("") }
 
 fn Screen.find(self, text: Str) -> Int? {
@@ -86,7 +89,7 @@ fn recorded(crossings: [Crossing], end: Int) -> (Int, List<Bool>) {
 
 // A crossing can be drawn in 4 cells, and the boats, the fisher and the countdown need 23.
 fn Screen.has_room_for(self, crossings: [Crossing]) -> Bool {
-  4 * tangle.column_count(crossings) + 23 <= @cells[0].size
+  4 * tangle.column_count(crossings) + 23 <= @width()
 }
 
 fn check_screen(screen: Screen, beach: Beach) {
@@ -166,13 +169,13 @@ test "after o the line in hand is drawn on top, and after u beneath" {
   expect carried.meetings[0].is_on_top == (key == "o")
 }
 
-test "a tangle that outgrows its picture keeps its outer crossings in view" {
+test "a tangle that outgrows the screen keeps its outer crossings in view" {
   var app = App.new(:breeze, 1)
   screen = screen_after(edit app, " " + "oou".repeat(5))
   check_screen(screen, app.beach)
 
-  // There's room for the two crossings that it started with, and three more.
-  expect screen.follow(0).is_cut and screen.follow(0).meetings.size == 5
+  expect app.beach.moorings.crossings.size == 17
+  expect screen.follow(0).is_cut and screen.follow(0).meetings.size == 14
 }
 
 // Two lines meet twice running, with the same one on top both times.

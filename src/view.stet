@@ -75,7 +75,7 @@ fn show_beach(app: App) {
   picture = Scene {
     beach,
     facing: facing_shown(app),
-    widest: tangle.column_count(app.puzzle.start.moorings.crossings) + working_columns,
+    min_columns: tangle.column_count(app.puzzle.start.moorings.crossings) + working_columns,
     swell: ui.elapsed().ms() / wave_period.ms(),
   }
 
