@@ -149,3 +149,8 @@ test "the help fits the screen, and the game waits behind it" {
   expect not type_into(edit app, each("\r", "?", " ") + "j").contains("The storm has")
   expect app.beach.minute == 1
 }
+
+test "the longest seed doesn't run into the beach's name" {
+  var app = App.new(:violent, Seed.max_value())
+  expect type_into(edit app, "").contains("Violent Storm ")
+}
