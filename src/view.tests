@@ -154,3 +154,15 @@ test "the longest seed doesn't run into the beach's name" {
   var app = App.new(:violent, Seed.max_value())
   expect type_into(edit app, "").contains("Violent Storm ")
 }
+
+test "the title gives the beach, the seed and the minute apart, all through any beach" {
+  level = each(Level.all)
+  var app = App.new(level, each(0, Seed.max_value()))
+  for move in copy app.puzzle.solution {
+    app.play(move)
+    screen = type_into(edit app, "")
+    title = screen.lines()[0]
+    expect title.contains(" Beach {Int(level) + 1} of 8: ") and title.contains(" {level.title}  ")
+    expect title.ends_with("  seed {app.seed}  minute {app.beach.minute}")
+  }
+}
