@@ -65,7 +65,7 @@ fn show_beach(app: App) {
   beach = if app.replay is some(replay) { replay.beach } else { app.beach }
   ui.row(() => {
     ui.label(" Over and Under ", style: Style { bold: true })
-    ui.label(" Beach {Int(app.level) + 1} of {Level.all.size}: after the {app.level.title}")
+    ui.label(" Beach {Int(app.level) + 1} of {Level.all.size}: {app.level.title}")
     ui.spacer()
     ui.label("seed {app.seed}  minute {beach.minute} ")
   })
