@@ -51,13 +51,14 @@ These hold of the game's state (src/app.stet), with the tide included. The proof
 
 **Taking back and the replay**
 - Taking back gives exactly the beach from before the last move that took time, and can be repeated back to minute 0. Restarting gives the same puzzle from its start.
-- Your beach changes only by a legal move, by taking back, or by starting a beach afresh.
+- Your beach changes only by a legal move, by taking back, or by starting a beach afresh. Opening and closing the help leave it alone.
+- Going on does nothing until the beach is saved, and then starts the next beach, or the eighth again.
 - The replay plays the solution, and ends with every boat saved. Nothing that's typed while it runs changes your beach or the moves that you can take back.
 
 The proofs assume that the program doesn't run out of memory or stack. A pull recurses about once for each crossing, and a minute adds at most one.
 
 ## What's only tested
 - The screen. Tests follow each line across the finished screen, and compare its overs, unders, color and countdown with the beach. They also check that a new tangle shows whole in 80 columns, and that none is cut while the terminal has room for it.
-- The keys, the wording, and going on to the next beach.
+- The keys and the wording.
 - That every line starts out crossed, and that the order of work matters on later beaches.
 - That a pull also slides loops past other lines and their hooks, that a line which is loose before a pull is clear after it, and that a pull never makes two lines cross more often. Which crossings it looks for is defined by its own search (src/slack.stet), and so is "tight" above. It doesn't always reach the fewest crossings possible (see NOTES.md).

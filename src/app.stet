@@ -187,12 +187,22 @@ pub fn App.restart(edit self) {
   self = App.new(@level, @seed)
 }
 
-pub fn App.new_storm(edit self) { self = App.new(@level, @seed +% 1) }
+pub fn App.new_storm(edit self) {
+  claim @level == old @level and @seed != old @seed and is_fresh(self)
+
+  self = App.new(@level, @seed +% 1)
+}
 
 pub fn App.next_level(self) -> Level? { Level.all.get(Int(@level) + 1) }
 
 // Goes on from a beach that has been saved. After the last, there's always another hurricane.
 pub fn App.go_on(edit self) {
+  claim if (old @beach).outcome() is :saved {
+    Int(@level) == min(Int(old @level) + 1, Level.all.size - 1) and is_fresh(self)
+  } else {
+    self == old self
+  }
+
   if @beach.outcome() is not :saved { return }
   if @next_level() is some(level) { self = App.new(level, @seed) } else { @new_storm() }
 }
@@ -236,6 +246,14 @@ pub fn App.advance_replay(edit self) {
   replay.moves_made += 1
 }
 
-pub fn App.open_help(edit self) { @is_help_open = true }
+pub fn App.open_help(edit self) {
+  claim self == App { ..old self, is_help_open: true }
 
-pub fn App.close_help(edit self) { @is_help_open = false }
+  @is_help_open = true
+}
+
+pub fn App.close_help(edit self) {
+  claim self == App { ..old self, is_help_open: false }
+
+  @is_help_open = false
+}
