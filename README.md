@@ -46,7 +46,7 @@ These hold of the game's state (src/app.stet), with the tide included. The proof
 - If you cross a line, come straight back on the same side and pull, you have no more crossings than before. If you walk back a tight tangle's latest crossings, latest first, a pull removes exactly those.
 
 **Puzzles**
-- Every seed gives a puzzle on every beach, and making it ends without a panic. Its tangle is tight, and at most 14 crossings wide.
+- Every seed gives a puzzle on every beach, and making it ends without a panic. Its tangle is tight, has every line crossed, and is at most 14 crossings wide.
 - The puzzle's solution, which is the storm's moves reversed with the pulls and coils put in, is accepted move by move and saves every boat before the tide. No check at run time is involved.
 
 **Taking back and the replay**
@@ -60,5 +60,5 @@ The proofs assume that the program doesn't run out of memory or stack. A pull re
 ## What's only tested
 - The screen. Tests follow each line across the finished screen, and compare its overs, unders, color and countdown with the beach. They also check that a new tangle shows whole in 80 columns, and that none is cut while the terminal has room for it.
 - The keys and the wording.
-- That every line starts out crossed, and that the order of work matters on later beaches.
+- That the order of work matters on later beaches.
 - That a pull also slides loops past other lines and their hooks, that a line which is loose before a pull is clear after it, and that a pull never makes two lines cross more often. Which crossings it looks for is defined by its own search (src/slack.stet), and so is "tight" above. It doesn't always reach the fewest crossings possible (see NOTES.md).

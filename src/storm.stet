@@ -6,7 +6,7 @@ import ./beach { Beach, Tide }
 import ./moorings { LineCount, Moorings, Move }
 import ./plan { Stage, is_winning, stage_before, stage_for }
 import ./slack { is_tight }
-import ./tangle { Crossing, Heading, Pass, Row }
+import ./tangle { Crossing, Heading, Pass, Row, uses_gap }
 
 // Each line adds `crossings_per_line`, or fewer near the top, where it has little to cross. The
 // tide leaves `spare_minutes` more than the reversal takes, and `spare_percent` of that time on
@@ -42,12 +42,18 @@ pub fn puzzle(level: Level, seed: Seed) -> Puzzle {
 
   claim result.start.moorings.is_coiled == List.filled(level.lines, false)
   claim is_tight(result.start.moorings.crossings)
+  claim is_each_line_caught(result.start.moorings.crossings, level.lines)
   claim tangle.column_count(result.start.moorings.crossings) <= max_columns
 
   var rng = random.new(seed * Level.all.size + Int(level))
   storm = narrow_storm(level, max_draws, edit rng)
   start = Beach.new(storm.moorings, tide_behind(storm.solution, level))
   Puzzle { start, solution: storm.solution }
+}
+
+// There's a crossing between each of the top `lines` rows and the next, so none can be coiled.
+spec fn is_each_line_caught(crossings: [Crossing], lines: Int) -> Bool {
+  every gap in 0..lines - 1 { uses_gap(crossings, gap) }
 }
 
 // Whichever function made a puzzle, its solution wins when it's played against the tide.
@@ -84,7 +90,10 @@ spec fn Storm.stage(self) -> Stage { stage_for(@solution) else plan.cleared() }
 
 // Every line has been taken up, and the solution can start from here.
 spec fn Storm.is_over(self, lines: Int) -> Bool {
-  @moorings.rows() == lines and @stage().lines == lines and @stage().tension is not :loose
+  @moorings.rows() == lines
+    and @stage().lines == lines
+    and @stage().tension is not :loose
+    and is_each_line_caught(@moorings.crossings, lines)
 }
 
 // The storm came to a crossing that a pull would remove, whichever side it passed on.
@@ -110,6 +119,7 @@ fn blow(lines: LineCount, crossings_per_line: Size, edit rng: Rng) -> Storm {
   var storm = Storm { moorings: Moorings.new(lines), solution: [:coil] }
   for lowest in 1..lines {
     invariant storm.stage().lines == lowest and storm.stage().tension is not :loose
+    invariant is_each_line_caught(storm.moorings.crossings, lowest)
 
     storm.walk_to(lowest)
     storm.take_up_line()
@@ -129,6 +139,7 @@ fn gentle_storm(lines: LineCount) -> Storm {
   var storm = Storm { moorings: Moorings.new(lines), solution: [:coil] }
   for lowest in 1..lines {
     invariant storm.stage().lines == lowest and storm.stage().tension is not :loose
+    invariant is_each_line_caught(storm.moorings.crossings, lowest)
     invariant storm.moorings.crossings.size == 2 * (lowest - 1)
     invariant slack.twists_one_way(storm.moorings.crossings, :up)
 
@@ -161,13 +172,14 @@ fn Storm.take_up_line(edit self) {
 // been in one of them, so none of this work could wait until that line is coiled.
 fn Storm.tangle_in(edit self, lowest: Row, count: Size, edit rng: Rng) {
   proved require lowest > 0, count > 0, @stage().lines == lowest + 1, @moorings.fisher == lowest
-  proved require @stage().tension is :loose
+  proved require @stage().tension is :loose, is_each_line_caught(@moorings.crossings, lowest)
   claim if succeeds {
     @moorings.rows() == (old @moorings).rows()
       and @moorings.fisher <= lowest
       and @stage().lines == lowest + 1
       and @stage().tension is :either
       and @moorings.crossings.size == (old @moorings).crossings.size + count
+      and is_each_line_caught(@moorings.crossings, lowest + 1)
   }
 
   var highest = lowest
@@ -178,6 +190,10 @@ fn Storm.tangle_in(edit self, lowest: Row, count: Size, edit rng: Rng) {
     invariant @stage().lines == lowest + 1
       and @stage().tension == if made == 0 { :loose } else { :either }
     invariant @moorings.crossings.size == (old @moorings).crossings.size + made
+
+    // The first crossing is always the lowest line's.
+    invariant is_each_line_caught(@moorings.crossings, if made == 0 { lowest } else { lowest + 1 })
+    invariant if made == 0 { highest == lowest }
 
     (row, heading) = @choose_end(highest, lowest, edit rng)
     if row != @moorings.fisher { @walk_to(row) }
@@ -190,7 +206,7 @@ fn Storm.tangle_in(edit self, lowest: Row, count: Size, edit rng: Rng) {
 // Chooses one of the ends in these rows, and a way to carry it that doesn't go below them.
 fn Storm.choose_end(self, highest: Row, lowest: Row, edit rng: Rng) -> (Row, Heading) {
   proved require highest <= lowest, lowest > 0
-  claim can_carry(result, lowest)
+  claim result.0 >= highest and can_carry(result, lowest)
 
   var choices = List<(Row, Heading)>()
   for row in highest..=lowest {
@@ -228,7 +244,9 @@ fn Storm.cross_tightly(edit self, heading: Heading, wanted: Pass) {
   claim if succeeds {
     @moorings.rows() == (old @moorings).rows()
       and @moorings.fisher == (old @moorings).row_after(:cross(heading, wanted))
-      and @moorings.crossings.size == (old @moorings).crossings.size + 1
+      and @moorings.crossings.last() is some(added)
+      and added.gap == min(@moorings.fisher, (old @moorings).fisher)
+      and @moorings.crossings == (old @moorings).crossings + [added]
       and @stage().lines == (old self).stage().lines
       and @stage().tension is :either
   }
