@@ -149,9 +149,7 @@ pub fn Moorings.play(edit self, move: Move) {
   // can always be pulled out.
   claim if move is not :cross(_, _) { at_ends(@crossings) == at_ends(old @crossings) }
   claim if move is :pull and has_loose_loop(old @crossings) { succeeds }
-  claim if move is :pull and has_loose_line(old @crossings) { succeeds } by {
-    slack.tight_has_no_loose_line(old @crossings)
-  }
+  claim if move is :pull and has_loose_line(old @crossings) { succeeds }
 
   claim never panics except ["deep recursion"]
 

@@ -219,35 +219,11 @@ pub proof fn one_way_holds(crossings: [Crossing], added: Crossing) {
   require twists_one_way(crossings, added.top)
   claim not gives_way(crossings, added)
 
-  one_way_never_cancels(crossings, added)
-  one_way_has_no_slack(
-    crossings,
-    added.top,
-    added.gap,
-    added.gap + 1,
-    if added.top is :down { :over } else { :under },
-  )
-  one_way_has_no_slack(
-    crossings,
-    added.top,
-    added.gap + 1,
-    added.gap,
-    if added.top is :down { :under } else { :over },
-  )
-}
-
-proof fn one_way_never_cancels(crossings: [Crossing], added: Crossing) {
-  require twists_one_way(crossings, added.top)
-  claim not cancels(crossings, added)
-  decreases crossings.size
-
-  if crossings.last() is some(last) {
-    earlier = crossings[..crossings.size - 1]
-    one_way_never_cancels(earlier, added)
-    if slid_out(earlier, added.gap) is some((before, _)) {
-      one_way_never_cancels(before, Crossing { gap: last.gap, top: added.top })
-    }
-  }
+  // Neither the falling line nor the rising one has slack.
+  spec falling: Pass = if added.top is :down { :over } else { :under }
+  spec rising: Pass = if added.top is :down { :under } else { :over }
+  one_way_has_no_slack(crossings, added.top, added.gap, added.gap + 1, falling)
+  one_way_has_no_slack(crossings, added.top, added.gap + 1, added.gap, rising)
 }
 
 // While a line keeps to one side it can only head one way, so it never comes back.

@@ -119,7 +119,6 @@ fn blow(lines: LineCount, crossings_per_line: Size, edit rng: Rng) -> Storm {
   var storm = Storm { moorings: Moorings.new(lines), solution: [:coil] }
   for lowest in 1..lines {
     invariant storm.stage().lines == lowest and storm.stage().tension is not :loose
-    invariant is_each_line_caught(storm.moorings.crossings, lowest)
 
     storm.walk_to(lowest)
     storm.take_up_line()

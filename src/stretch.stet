@@ -81,7 +81,6 @@ fn held_back(crossings: [Crossing], row: Row, pass: Pass) -> (List<Crossing>, Ro
 
   (before, start) = held_back(earlier, row, pass)
   (clear, shifted) = make_way(last, row, start)
-  proof rope_law.carries_join(at_ends(before), start, clear, row, pass)
   proof rope_law.carry_slides_across(
     carried(at_ends(before), start, clear, pass),
     clear,
