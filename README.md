@@ -41,7 +41,7 @@ These hold of the game's state (src/app.stet), with the tide included. The proof
 
 **Pulling**
 - A pull leaves a tangle that real rope could slide into, with every end where it was. So does every other move but crossing. "Could slide" means that the braid's Dynnikov coordinates are unchanged (src/rope_law.stet). That those tell all braids apart is a published theorem, which is taken on trust.
-- A pull leaves no loose loop, where two lines cross twice running with the same one on top, whatever other lines do meanwhile. That covers any two such crossings that are laid out side by side in the picture's columns.
+- A pull leaves no loose loop, where two lines cross twice running with the same one on top and no third line crosses either of them in between. That covers any two such crossings that are laid out side by side in the picture's columns.
 - Nor does a pull leave any crossing on a loose line, and it's never refused while there's one to clear. A line is loose if it ends in its boat's row and is on top of all that it crosses, or beneath, and no line from above that row crosses one from below.
 - If you cross a line, come straight back on the same side and pull, you have no more crossings than before. If you walk back a tight tangle's latest crossings, latest first, a pull removes exactly those.
 
