@@ -87,7 +87,7 @@ pub fn tightened(crossings: [Crossing]) -> List<Crossing> {
 }
 
 // Tries once to cancel each crossing against those that are nearer the boats.
-fn tugged(crossings: [Crossing]) -> List<Crossing> {
+pub fn tugged(crossings: [Crossing]) -> List<Crossing> {
   claim at_ends(result) == at_ends(crossings)
   claim if is_tight(crossings) { result == crossings } else { result.size <= crossings.size - 2 }
   claim every count: Size {
@@ -126,11 +126,16 @@ fn tugged(crossings: [Crossing]) -> List<Crossing> {
       )
     }
 
-    shorter = canceled_by(tight, crossing) else stretch.shortened(tight, crossing)
-    if shorter is some(rest) { tight = rest } else { tight.push(crossing) }
+    tight = tugged_with(tight, crossing)
   }
 
   tight
+}
+
+// Takes a tug one crossing further. `tight` is what it has made of those nearer the boats.
+pub fn tugged_with(take tight: List<Crossing>, added: Crossing) -> List<Crossing> {
+  shorter = canceled_by(tight, added) else stretch.shortened(tight, added)
+  shorter else tight + [added]
 }
 
 // Slides `added` from the free ends toward the boats, in search of a crossing that it cancels.
@@ -202,7 +207,7 @@ fn slide_out(crossings: [Crossing], gap: Gap) -> (List<Crossing>, Crossing)? {
 }
 
 // Crossings in gaps that share no row can slide past each other.
-fn are_apart(a: Gap, b: Gap) -> Bool { (a - b).abs() >= 2 }
+pub fn are_apart(a: Gap, b: Gap) -> Bool { (a - b).abs() >= 2 }
 
 // Returns the column that each crossing lies in, when all are pushed as near the boats as they go.
 pub fn columns(crossings: [Crossing]) -> List<Size> {

@@ -1,0 +1,135 @@
+// The old fisher's search for his best way. NOTES.md says what a way back is.
+//
+// It plays every way back at once on copies of the real beach, a minute at a time, so the first to
+// save the beach is a best way.
+import ./beach { Beach }
+import ./moorings { Move }
+import ./tangle { Crossing, Gap, Row }
+
+// The moves that take time. Among ways that are equally quick, he prefers them in this order.
+const timed_moves: [Move] = [
+  :coil,
+  :cross(:down, :over),
+  :cross(:down, :under),
+  :cross(:up, :over),
+  :cross(:up, :under),
+  :pull,
+  :walk(:down),
+  :walk(:up),
+]
+
+// The start of a way back, and the beach that it has reached. `to_undo` has the crossings that
+// haven't been walked back, and `tugged` is what the first tug of a pull would leave.
+data Trail { moves: List<Move>, beach: Beach, to_undo: List<Crossing>, tugged: List<Crossing> }
+
+// All that decides how a trail can go on, apart from the time. It leaves out the order in which
+// crossings were undone, which is what keeps the search small. A pull can free or shift crossings
+// that weren't undone, so `tugged` doesn't follow from `to_undo`.
+data Position {
+  to_undo: List<Crossing>,
+  tugged: List<Crossing>,
+  can_pull: Bool,
+  lowest_crossed: Gap?,
+  is_coiled: List<Bool>,
+  fisher: Row,
+}
+
+// Returns a way back that finishes soonest, or none if there's no way back.
+pub fn best_way(start: Beach) -> List<Move>? {
+  var trails: List<Trail> = [Trail.new(start)], reached = Set<Position>()
+  for _ in start.minute..=max(start.minute, start.tide.floods_at[0]) {
+    if trails.first_where(trail => trail.beach.outcome() is :saved) is some(done) {
+      return done.moves
+    }
+
+    trails = first_arrivals(a_minute_on(trails), edit reached)
+  }
+
+  none
+}
+
+fn a_minute_on(trails: [Trail]) -> List<Trail> {
+  var later = List<Trail>()
+  for trail in trails {
+    for move in timed_moves {
+      if trail.after(move) is some(next) { later.push(next) }
+    }
+  }
+
+  later
+}
+
+// A trail that comes to a position after another can't do better from there. The water may step it
+// up a row for free, but the earlier one has a minute in hand to walk.
+fn first_arrivals(take trails: List<Trail>, edit reached: Set<Position>) -> List<Trail> {
+  var first = List<Trail>()
+  for trail in take trails {
+    if reached.put(trail.position()) { first.push(trail) }
+  }
+
+  first
+}
+
+fn Trail.new(start: Beach) -> Trail {
+  crossings = start.moorings.crossings
+  var to_undo = List<Crossing>()
+  for crossing in crossings {
+    if undone_by(to_undo, crossing) is some(at) {
+      to_undo.remove(at)
+    } else {
+      to_undo.push(crossing)
+    }
+  }
+
+  Trail { moves: [], beach: start, to_undo, tugged: tangle.tugged(crossings) }
+}
+
+// Finds the crossing that `added` walks back, which has to be the outermost on both of its rows.
+fn undone_by(to_undo: [Crossing], added: Crossing) -> Size? {
+  at = try to_undo.find_last_where(crossing => not tangle.are_apart(crossing.gap, added.gap))
+  if to_undo[at].gap == added.gap and to_undo[at].top != added.top { at } else { none }
+}
+
+// Returns none if the game refuses the move, a way back wouldn't make it, or it loses a boat.
+fn Trail.after(self, move: Move) -> Trail? {
+  ropes = @beach.moorings
+  if move is :coil and ropes.is_coiled[ropes.fisher + 1..].has(false) { return none }
+
+  var next = copy self
+  {
+    if move is :cross(_, _) and not ropes.is_carrying { next.play(:pick_up) }
+    if move is :walk(_) and ropes.is_carrying { next.play(:put_down) }
+    next.play(move)
+  } catch _ {
+    return none
+  }
+
+  if next.beach.outcome() is :adrift(_) { return none }
+
+  crossings = next.beach.moorings.crossings
+  if move is :cross(_, _) {
+    added = crossings[crossings.size - 1]
+    next.to_undo.remove(try undone_by(@to_undo, added))
+    next.tugged = tangle.tugged_with(@tugged, added)
+  }
+
+  if move is :pull { (next.to_undo, next.tugged) = (crossings, crossings) }
+  next
+}
+
+fn Trail.play(edit self, move: Move) {
+  @beach.play(move)
+  @moves.push(move)
+}
+
+fn Trail.position(self) -> Position {
+  ropes = @beach.moorings
+  Position {
+    to_undo: @to_undo,
+    tugged: @tugged,
+    can_pull: @tugged.size < ropes.crossings.size,
+    lowest_crossed: ropes.crossings.map(crossing => crossing.gap).max(),
+    is_coiled: ropes.is_coiled,
+    fisher: ropes.fisher,
+  }
+}
