@@ -1,14 +1,13 @@
 // The state of the game, and what the player can do to it. This knows nothing about keys or cells.
-import ./beach { Beach, follows }
+import ./beach { Beach, follows, saves }
 import ./moorings { Move, Refusal }
-import ./plan { is_winning }
 import ./storm { Level, Puzzle, Seed }
 import ./tangle { Heading, Pass, Row }
 
 // What the last thing that the player did came to, if that isn't plain from the picture.
 pub type News = refused(Refusal) | slid_free(Size) | coiled(Row) | nothing_to_take_back
 
-// The puzzle's own solution, being shown on a beach apart from the player's.
+// The old fisher's best way, being shown on a beach apart from the player's.
 pub data Replay { beach: Beach, moves_made: Size }
 
 pub type App {
@@ -23,7 +22,7 @@ pub type App {
   // The beach before each move that took time, so the tide limits how many there are.
   past: List<Beach> = [],
 }
-  claim @puzzle == storm.puzzle(@level, @seed)
+  claim @puzzle == storm.puzzle(@level, @seed).at_best()
   // There's a beach to go back to for every minute that has passed, and the tide never changes.
   claim @past.size == @beach.minute and @beach.tide == @puzzle.start.tide
   claim every minute, earlier in @past {
@@ -32,7 +31,7 @@ pub type App {
   // What's left of the solution wins the replay's beach.
   claim if @replay is some(replay) {
     replay.moves_made <= @puzzle.solution.size
-      and is_winning(replay.beach, @puzzle.solution[replay.moves_made..])
+      and saves(replay.beach, @puzzle.solution[replay.moves_made..])
   }
   // Whatever the player does, their beach changes only by a legal move, by taking back or by
   // starting afresh.
@@ -72,7 +71,7 @@ spec fn is_fresh(app: App) -> Bool {
 pub fn App.new(level: Level, seed: Seed) -> App {
   claim result.level == level and result.seed == seed and is_fresh(result)
 
-  puzzle = storm.puzzle(level, seed)
+  puzzle = storm.puzzle(level, seed).at_best()
   App { level, seed, puzzle, beach: puzzle.start }
 }
 
@@ -241,7 +240,6 @@ pub fn App.advance_replay(edit self) {
 
   move = @next_in_replay() else return
   edit replay = @replay else return
-  proof plan.keeps_winning(replay.beach, @puzzle.solution[replay.moves_made..])
   replay.beach.play(move) catch _ { panic("a puzzle's solution is proved to win") }
   replay.moves_made += 1
 }

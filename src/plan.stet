@@ -3,7 +3,7 @@
 // A plan is a list of moves that walks crossings back, pulls, and coils the lines from the lowest
 // up. Read from its end, it says how the lines have to lie before each move. The storm shows that
 // it leaves them so, and the lemmas here show that the real beach then goes along with the plan.
-import ./beach { Beach, follows, minutes_for }
+import ./beach { Beach, follows, minutes_for, saves }
 import ./moorings { Moorings, Move, lines_follow }
 import ./slack { gives_way, is_tight, is_walked_back }
 import ./tangle { Crossing, max_lines }
@@ -116,8 +116,23 @@ pub spec fn is_winning(beach: Beach, moves: [Move]) -> Bool {
     and beats_tide(moves, beach.minute, beach.tide.floods_at)
 }
 
+pub proof fn winning_plan_saves(start: Beach, moves: [Move]) {
+  require is_winning(start, moves)
+  claim saves(start, moves)
+  decreases moves.size
+
+  if moves.size > 0 {
+    keeps_winning(start, moves)
+    prove every next: Beach {
+      if follows(start, moves[0], next) { saves(next, moves[1..]) }
+    } by {
+      winning_plan_saves(next, moves[1..])
+    }
+  }
+}
+
 // The beach accepts a winning plan's first move, and the rest of the plan wins from there.
-pub proof fn keeps_winning(before: Beach, moves: [Move]) {
+proof fn keeps_winning(before: Beach, moves: [Move]) {
   require is_winning(before, moves), moves.size > 0
   claim before.allows(moves[0])
   claim every after: Beach {

@@ -2,11 +2,12 @@
 // the beach down, and tangles each into those above it by the fisher's own moves. Reversing those
 // moves frees the lowest line first, and the tide is timed to follow just behind.
 import random { Rng }
-import ./beach { Beach, Tide }
+import ./beach { Beach, Tide, saves }
 import ./moorings { LineCount, Moorings, Move }
-import ./plan { Stage, is_winning, stage_before, stage_for }
+import ./plan { Stage, stage_before, stage_for }
 import ./slack { is_tight }
 import ./tangle { Crossing, Heading, Pass, Row, uses_gap }
+import ./way_back
 
 // Each line adds `crossings_per_line`, or fewer near the top, where it has little to cross. The
 // tide leaves `spare_minutes` more than the reversal takes, and `spare_percent` of that time on
@@ -32,9 +33,9 @@ pub const max_columns = 14
 const max_draws = 1000
 
 pub type Puzzle { pub readonly start: Beach, pub readonly solution: List<Move> }
-  claim @start.minute == 0 and is_winning(@start, @solution)
+  claim @start.minute == 0 and saves(@start, @solution)
 
-// The same level and seed always give the same puzzle.
+// The same level and seed always give the same puzzle. Its solution is the storm's reversal.
 pub fn puzzle(level: Level, seed: Seed) -> Puzzle {
   // Every seed gives a puzzle.
   claim terminates
@@ -46,9 +47,20 @@ pub fn puzzle(level: Level, seed: Seed) -> Puzzle {
   claim tangle.column_count(result.start.moorings.crossings) <= max_columns
 
   var rng = random.new(seed * Level.all.size + Int(level))
-  storm = narrow_storm(level, max_draws, edit rng)
-  start = Beach.new(storm.moorings, tide_behind(storm.solution, level))
-  Puzzle { start, solution: storm.solution }
+  Storm { moorings: ropes, solution } = narrow_storm(level, max_draws, edit rng)
+  start = Beach.new(ropes, tide_behind(solution, level))
+  proof plan.winning_plan_saves(start, solution)
+  Puzzle { start, solution }
+}
+
+// Returns the same puzzle with the old fisher's best way as its solution.
+pub fn Puzzle.at_best(self) -> Puzzle {
+  claim result.start == @start
+  claim terminates
+  claim never panics except ["deep recursion"]
+
+  // The storm's reversal is a way back, so the search always has one to find.
+  Puzzle { start: @start, solution: way_back.best_way(@start) else @solution }
 }
 
 // There's a crossing between each of the top `lines` rows and the next, so none can be coiled.
@@ -60,16 +72,15 @@ spec fn is_each_line_caught(crossings: [Crossing], lines: Int) -> Bool {
 pub proof fn solution_wins(made: Puzzle) { claim saves_every_boat(made.start, made.solution) }
 
 pub fn saves_every_boat(start: Beach, moves: [Move]) -> Bool {
-  claim if is_winning(start, moves) { result }
+  claim if saves(start, moves) { result }
   claim terminates
   claim never panics except ["deep recursion"]
 
   var played = copy start
   for at, move in moves {
-    // What's left of a winning plan wins the beach that it has reached.
-    invariant if is_winning(start, moves) { is_winning(played, moves[at..]) }
+    // What's left of a solution saves the beach that it has reached.
+    invariant if saves(start, moves) { saves(played, moves[at..]) }
 
-    proof if is_winning(start, moves) { plan.keeps_winning(played, moves[at..]) }
     played.play(move) catch _ { return false }
   }
 

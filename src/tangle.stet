@@ -47,6 +47,12 @@ pub spec fn uses_gap(crossings: [Crossing], gap: Int) -> Bool {
   any crossing in crossings { crossing.gap == gap }
 }
 
+// Returns the tangle after a pull, or none if nothing slides.
+pub fn pulled(crossings: [Crossing]) -> List<Crossing>? {
+  tight = tightened(crossings)
+  if tight.size < crossings.size { tight } else { none }
+}
+
 // Returns what's left after the lines are pulled tight, with all of their ends held in place.
 pub fn tightened(crossings: [Crossing]) -> List<Crossing> {
   // Real rope could slide from the one tangle to the other.

@@ -166,3 +166,19 @@ test "the title gives the beach, the seed and the minute apart, all through any 
     expect title.ends_with("  seed {app.seed}  minute {app.beach.minute}")
   }
 }
+
+// Runs the replay to its end, and returns the screen.
+fn watch_replay(edit app: App) -> Text {
+  _ = type_into(edit app, "s")
+  while app.next_in_replay() is not none { app.advance_replay() }
+  type_into(edit app, "")
+}
+
+test "the replay plays the best way, and the verdict compares the player's time with that" {
+  var app = App.new(:hurricane, 2)
+  screen = watch_replay(edit app)
+  expect screen.contains("has saved every boat") and screen.contains("minute 49")
+
+  reversal = storm.puzzle(:hurricane, 2).solution.map(move => keys_for(move)).join("")
+  expect type_into(edit app, "s" + reversal).contains("in 61 minutes! The old fisher needs 49.")
+}

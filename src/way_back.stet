@@ -2,7 +2,7 @@
 //
 // It plays every way back at once on copies of the real beach, a minute at a time, so the first to
 // save the beach is a best way.
-import ./beach { Beach }
+import ./beach { Beach, leads_to, saves }
 import ./moorings { Move }
 import ./tangle { Crossing, Gap, Row }
 
@@ -36,9 +36,16 @@ data Position {
 
 // Returns a way back that finishes soonest, or none if there's no way back.
 pub fn best_way(start: Beach) -> List<Move>? {
+  claim if result is some(way) { saves(start, way) }
+  claim terminates
+  claim never panics except ["deep recursion"]
+
   var trails: List<Trail> = [Trail.new(start)], reached = Set<Position>()
   for _ in start.minute..=max(start.minute, start.tide.floods_at[0]) {
+    invariant every trail in trails { leads_to(start, trail.moves, trail.beach) }
+
     if trails.first_where(trail => trail.beach.outcome() is :saved) is some(done) {
+      proof beach.saves_by_way_of(start, done.moves, done.beach, [])
       return done.moves
     }
 
@@ -92,6 +99,12 @@ fn undone_by(to_undo: [Crossing], added: Crossing) -> Size? {
 
 // Returns none if the game refuses the move, a way back wouldn't make it, or it loses a boat.
 fn Trail.after(self, move: Move) -> Trail? {
+  claim every start: Beach {
+    if result is some(next) and leads_to(start, @moves, @beach) {
+      leads_to(start, next.moves, next.beach)
+    }
+  }
+
   ropes = @beach.moorings
   if move is :coil and ropes.is_coiled[ropes.fisher + 1..].has(false) { return none }
 
@@ -118,6 +131,10 @@ fn Trail.after(self, move: Move) -> Trail? {
 }
 
 fn Trail.play(edit self, move: Move) {
+  claim every start: Beach {
+    if succeeds and leads_to(start, old @moves, old @beach) { leads_to(start, @moves, @beach) }
+  }
+
   @beach.play(move)
   @moves.push(move)
 }
