@@ -22,7 +22,7 @@ pub type App {
   // The beach before each move that took time, so the tide limits how many there are.
   past: List<Beach> = [],
 }
-  claim @puzzle == storm.puzzle(@level, @seed).at_best()
+  claim @puzzle == storm.puzzle(@level, @seed).on_tide(:ordinary)
   // There's a beach to go back to for every minute that has passed, and the tide never changes.
   claim @past.size == @beach.minute and @beach.tide == @puzzle.start.tide
   claim every minute, earlier in @past {
@@ -71,7 +71,7 @@ spec fn is_fresh(app: App) -> Bool {
 pub fn App.new(level: Level, seed: Seed) -> App {
   claim result.level == level and result.seed == seed and is_fresh(result)
 
-  puzzle = storm.puzzle(level, seed).at_best()
+  puzzle = storm.puzzle(level, seed).on_tide(:ordinary)
   App { level, seed, puzzle, beach: puzzle.start }
 }
 

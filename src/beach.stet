@@ -14,6 +14,14 @@ pub type Tide { pub readonly floods_at: List<Size> }
 
 pub fn Tide.new(take floods_at: List<Size>) -> Tide { Tide { floods_at } }
 
+pub spec fn Tide.is_no_later_than(self, other: Tide) -> Bool {
+  @floods_at.size == other.floods_at.size
+    and every row, minute in @floods_at { minute <= other.floods_at[row] }
+}
+
+// A spring tide leaves no time to waste.
+pub type TideKind = ordinary | spring
+
 pub type Beach {
   pub readonly moorings: Moorings,
   pub readonly tide: Tide,
@@ -40,6 +48,18 @@ pub fn Beach.minutes_left(self, row: Row) -> Int {
 }
 
 pub fn Beach.is_flooded(self, row: Row) -> Bool { @minutes_left(row) <= 0 }
+
+// Brings a row's flood forward to the end of the next move, unless a lower row is still dry.
+pub fn Beach.hasten_flood(edit self, row: Row) {
+  require row < @moorings.rows()
+  claim @moorings == old @moorings and @minute == old @minute
+  claim @tide.is_no_later_than(old @tide)
+
+  if @is_flooded(row) or (row + 1 < @moorings.rows() and not @is_flooded(row + 1)) { return }
+  var floods_at = @tide.floods_at
+  floods_at[row] = @minute + 1
+  @tide = Tide.new(floods_at)
+}
 
 pub fn Beach.outcome(self) -> Outcome {
   claim (result is :saved) == @moorings.is_coiled.all(is_coiled => is_coiled)

@@ -2,7 +2,7 @@
 // the beach down, and tangles each into those above it by the fisher's own moves. Reversing those
 // moves frees the lowest line first, and the tide is timed to follow just behind.
 import random { Rng }
-import ./beach { Beach, Tide, saves }
+import ./beach { Beach, Tide, TideKind, saves }
 import ./moorings { LineCount, Moorings, Move }
 import ./plan { Stage, stage_before, stage_for }
 import ./slack { is_tight }
@@ -53,14 +53,22 @@ pub fn puzzle(level: Level, seed: Seed) -> Puzzle {
   Puzzle { start, solution }
 }
 
-// Returns the same puzzle with the old fisher's best way as its solution.
-pub fn Puzzle.at_best(self) -> Puzzle {
-  claim result.start == @start
+// Returns the same tangle on this kind of tide, with the old fisher's best way as its solution.
+pub fn Puzzle.on_tide(self, kind: TideKind) -> Puzzle {
+  claim result.start.moorings == @start.moorings and result.start.tide.is_no_later_than(@start.tide)
+  claim if kind is :ordinary { result.start == @start }
   claim terminates
   claim never panics except ["deep recursion"]
 
-  // The storm's reversal is a way back, so the search always has one to find.
-  Puzzle { start: @start, solution: way_back.best_way(@start) else @solution }
+  // The storm's reversal is a way back, so these searches always have one to find. Falling back on
+  // it means that the proof that every tangle can be saved doesn't depend on them.
+  tide = match kind {
+    :ordinary => @start.tide
+    :spring => way_back.spring_tide(@start) else return self
+  }
+
+  start = Beach.new(@start.moorings, tide)
+  Puzzle { start, solution: way_back.best_way(start) else return self }
 }
 
 // There's a crossing between each of the top `lines` rows and the next, so none can be coiled.

@@ -2,7 +2,7 @@
 //
 // It plays every way back at once on copies of the real beach, a minute at a time, so the first to
 // save the beach is a best way.
-import ./beach { Beach, leads_to, saves }
+import ./beach { Beach, Tide, leads_to, saves }
 import ./moorings { Move }
 import ./tangle { Crossing, Gap, Row }
 
@@ -34,41 +34,73 @@ data Position {
   fisher: Row,
 }
 
+// The tide is either the beach's own, or it floods each row in the minute that its line is coiled.
+type Water = as_timed | at_his_heels
+
 // Returns a way back that finishes soonest, or none if there's no way back.
 pub fn best_way(start: Beach) -> List<Move>? {
   claim if result is some(way) { saves(start, way) }
   claim terminates
   claim never panics except ["deep recursion"]
 
+  done = try first_to_finish(start, :as_timed)
+  proof beach.saves_by_way_of(start, done.moves, done.beach, [])
+  done.moves
+}
+
+// Returns the spring tide for a beach at minute 0, or none if there's no way back.
+//
+// A row can't flood before its line is coiled. Flooding it later never helps, since it only takes
+// away the free step up. So the spring tide is one that follows at the fisher's heels.
+pub fn spring_tide(start: Beach) -> Tide? {
+  claim if result is some(tide) { tide.is_no_later_than(start.tide) }
+  claim terminates
+  claim never panics except ["deep recursion"]
+
+  first_to_finish(start, :at_his_heels)?.beach.tide
+}
+
+fn first_to_finish(start: Beach, water: Water) -> Trail? {
+  claim if result is some(done) {
+    done.is_from(start, water) and done.beach.outcome() is :saved
+  }
+
   var trails: List<Trail> = [Trail.new(start)], reached = Set<Position>()
   for _ in start.minute..=max(start.minute, start.tide.floods_at[0]) {
-    invariant every trail in trails { leads_to(start, trail.moves, trail.beach) }
+    invariant every trail in trails { trail.is_from(start, water) }
 
-    if trails.first_where(trail => trail.beach.outcome() is :saved) is some(done) {
-      proof beach.saves_by_way_of(start, done.moves, done.beach, [])
-      return done.moves
+    if trails.first_where(trail => trail.beach.outcome() is :saved) is some(done) { return done }
+    var later = List<Trail>()
+    for trail in trails {
+      for move in timed_moves {
+        if trail.after(move, water) is some(next) { later.push(next) }
+      }
     }
 
-    trails = first_arrivals(a_minute_on(trails), edit reached)
+    prove every trail in later { trail.is_from(start, water) }
+
+    // A tie between spring tides goes to the one whose lowest row floods soonest, then the next up.
+    if water is :at_his_heels {
+      later.sort_by(trail => trail.beach.tide.floods_at.reversed())
+    }
+
+    prove every trail in later { trail.is_from(start, water) }
+    trails = first_arrivals(later, edit reached)
   }
 
   none
 }
 
-fn a_minute_on(trails: [Trail]) -> List<Trail> {
-  var later = List<Trail>()
-  for trail in trails {
-    for move in timed_moves {
-      if trail.after(move) is some(next) { later.push(next) }
-    }
-  }
-
-  later
+spec fn Trail.is_from(self, start: Beach, water: Water) -> Bool {
+  @beach.tide.is_no_later_than(start.tide)
+    and if water is :as_timed { leads_to(start, @moves, @beach) }
 }
 
 // A trail that comes to a position after another can't do better from there. The water may step it
 // up a row for free, but the earlier one has a minute in hand to walk.
 fn first_arrivals(take trails: List<Trail>, edit reached: Set<Position>) -> List<Trail> {
+  claim every trail in result { (old trails).has(trail) }
+
   var first = List<Trail>()
   for trail in take trails {
     if reached.put(trail.position()) { first.push(trail) }
@@ -98,17 +130,16 @@ fn undone_by(to_undo: [Crossing], added: Crossing) -> Size? {
 }
 
 // Returns none if the game refuses the move, a way back wouldn't make it, or it loses a boat.
-fn Trail.after(self, move: Move) -> Trail? {
+fn Trail.after(self, move: Move, water: Water) -> Trail? {
   claim every start: Beach {
-    if result is some(next) and leads_to(start, @moves, @beach) {
-      leads_to(start, next.moves, next.beach)
-    }
+    if result is some(next) and @is_from(start, water) { next.is_from(start, water) }
   }
 
   ropes = @beach.moorings
   if move is :coil and ropes.is_coiled[ropes.fisher + 1..].has(false) { return none }
 
   var next = copy self
+  if move is :coil and water is :at_his_heels { next.beach.hasten_flood(ropes.fisher) }
   {
     if move is :cross(_, _) and not ropes.is_carrying { next.play(:pick_up) }
     if move is :walk(_) and ropes.is_carrying { next.play(:put_down) }

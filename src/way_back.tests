@@ -1,9 +1,8 @@
 import random
-import ./beach { Tide }
 import ./moorings { Moorings }
 import ./storm { Level, Seed }
 import ./tangle { Heading, Pass }
-import ./way_model { finish_by, soonest_finish }
+import ./way_model { finish_by, first_tide_with_a_way, soonest_finish }
 
 // Expects a way back just if the model has one, and one that's as quick.
 fn check_against_model(start: Beach) {
@@ -62,13 +61,17 @@ test "after mistakes, there's a way back just when the model has one, and it's a
 
 type Crossings = List<(Heading, Pass)> where it.size <= 7
 
+fn tide_from(soonest: Size, spare: [u8; 4]) -> Tide {
+  var floods_at: List<Size> = [soonest + spare[3] % 8]
+  for row in 0..3 { floods_at.insert(0, floods_at[0] + 1 + spare[row] % 4) }
+  Tide.new(floods_at)
+}
+
 test "and so with any tangle that's left unpulled, under any tide" (
   crossings: Crossings,
   spare: [u8; 4],
 ) {
-  var floods_at: List<Size> = [crossings.size + 1 + spare[3] % 8]
-  for row in 0..3 { floods_at.insert(0, floods_at[0] + 1 + spare[row] % 4) }
-  var start = played(Beach.new(Moorings.new(4), Tide.new(floods_at)), [:pick_up])
+  var start = played(Beach.new(Moorings.new(4), tide_from(crossings.size + 1, spare)), [:pick_up])
   for (heading, pass) in crossings {
     start.play(:cross(heading, pass)) catch _ {}
   }
@@ -91,4 +94,49 @@ test "a saved beach needs no moves, and a lost one has no way back" {
   start = Beach.new(Moorings.new(2), Tide.new([9, 2]))
   expect best_way(played(start, [:walk(:down), :coil, :coil])) == []
   expect best_way(played(start, [:coil, :walk(:down)])) is none
+}
+
+fn spring_floods(level: Level, seed: Seed) -> List<Size> {
+  storm.puzzle(level, seed).on_tide(:spring).start.tide.floods_at
+}
+
+test spring_floods {
+  :breeze, 1           => [6, 5]
+  :squall, 1           => [9, 8, 4]
+  :gale, 1             => [22, 21, 20, 14, 6]
+  :violent, 4294967295 => [35, 34, 33, 32, 24, 14, 8]
+  :hurricane, 2        => [44, 43, 42, 36, 28, 18, 12]
+}
+
+test "the spring tide is the first of all tides to leave a way back" {
+  start = storm.puzzle(each(:breeze, :squall), each(0, 1, 2, 3, 4, 5)).start
+  expect spring_tide(start)?.floods_at == first_tide_with_a_way(start)
+}
+
+test "and so under an ordinary tide that leaves little choice, or none" (
+  crossings: Crossings,
+  spare: [u8; 4],
+) {
+  var ropes = Moorings.new(4)
+  ropes.play(:pick_up)
+  for (heading, pass) in crossings.first_items(5) {
+    ropes.play(:cross(heading, pass)) catch _ {}
+  }
+
+  start = Beach.new(ropes, tide_from(2, spare))
+  expect spring_tide(start)?.floods_at == first_tide_with_a_way(start)
+}
+
+test "on a spring tide, the best way coils each line in its row's last minute" (
+  level: Level,
+  seed: Seed,
+) {
+  made = storm.puzzle(level, seed).on_tide(:spring)
+  var later = copy made.start
+  for move in made.solution {
+    if move is :coil { expect later.minutes_left(later.moorings.fisher) == 1 }
+    later.play(move)
+  }
+
+  expect finish_by(made.start, made.solution) == made.start.tide.floods_at[0]
 }

@@ -1,6 +1,6 @@
 // A slow model of a way back, from the ticket's words. It shares nothing with the search but the
 // game's own moves, and it tries every order of them.
-import ./beach { Beach }
+import ./beach { Beach, Tide }
 import ./moorings { Move }
 import ./tangle { Crossing, Heading, Pass }
 
@@ -65,4 +65,24 @@ pub fn soonest_finish(start: Beach) -> Size? {
   }
 
   none
+}
+
+// Every list of minutes that rises from the lowest row, and is no later than `latest` in any row.
+fn tides_within(latest: [Size], below: Size) -> List<List<Size>> {
+  lowest = latest.last() else return [[]]
+  var tides = List<List<Size>>()
+  for minute in below + 1..=lowest {
+    for higher in tides_within(latest[..latest.size - 1], minute) { tides.push(higher + [minute]) }
+  }
+
+  tides
+}
+
+// Tries every tide in the ticket's order, and returns the first that leaves a way back.
+pub fn first_tide_with_a_way(start: Beach) -> List<Size>? {
+  tides_within(start.tide.floods_at, 0)
+    .sorted_by(floods_at => (floods_at[0], floods_at.reversed()))
+    .first_where(
+      floods_at => soonest_finish(Beach.new(start.moorings, Tide.new(floods_at))) is not none
+    )
 }
