@@ -1,5 +1,5 @@
 // The state of the game, and what the player can do to it. This knows nothing about keys or cells.
-import ./beach { Beach, follows, saves }
+import ./beach { Beach, TideKind, follows, saves }
 import ./moorings { Move, Refusal }
 import ./storm { Level, Puzzle, Seed }
 import ./tangle { Heading, Pass, Row }
@@ -13,6 +13,7 @@ pub data Replay { beach: Beach, moves_made: Size }
 pub type App {
   pub readonly level: Level,
   pub readonly seed: Seed,
+  pub readonly tide_kind: TideKind,
   pub readonly puzzle: Puzzle,
   pub readonly beach: Beach,
   pub readonly news: News? = none,
@@ -22,7 +23,7 @@ pub type App {
   // The beach before each move that took time, so the tide limits how many there are.
   past: List<Beach> = [],
 }
-  claim @puzzle == storm.puzzle(@level, @seed).on_tide(:ordinary)
+  claim @puzzle == storm.puzzle(@level, @seed).on_tide(@tide_kind)
   // There's a beach to go back to for every minute that has passed, and the tide never changes.
   claim @past.size == @beach.minute and @beach.tide == @puzzle.start.tide
   claim every minute, earlier in @past {
@@ -43,7 +44,10 @@ pub type App {
   }
 
 spec fn has_same_puzzle(before: App, after: App) -> Bool {
-  after.level == before.level and after.seed == before.seed and after.puzzle == before.puzzle
+  after.level == before.level
+    and after.seed == before.seed
+    and after.tide_kind == before.tide_kind
+    and after.puzzle == before.puzzle
 }
 
 // The player has the same beach, and the same moves to take back.
@@ -68,11 +72,12 @@ spec fn is_fresh(app: App) -> Bool {
   app.beach == app.puzzle.start and app.past.is_empty() and app.replay is none
 }
 
-pub fn App.new(level: Level, seed: Seed) -> App {
-  claim result.level == level and result.seed == seed and is_fresh(result)
+pub fn App.new(level: Level, seed: Seed, tide_kind: TideKind = :ordinary) -> App {
+  claim result.level == level and result.seed == seed and result.tide_kind == tide_kind
+  claim is_fresh(result)
 
-  puzzle = storm.puzzle(level, seed).on_tide(:ordinary)
-  App { level, seed, puzzle, beach: puzzle.start }
+  puzzle = storm.puzzle(level, seed).on_tide(tide_kind)
+  App { level, seed, tide_kind, puzzle, beach: puzzle.start }
 }
 
 // Returns the way that the fisher would carry the line that's in hand. That's the way last chosen,
@@ -183,19 +188,29 @@ pub fn moves_can_be_taken_back(start: App, first: Move, later: [Move]) -> Bool {
 pub fn App.restart(edit self) {
   claim has_same_puzzle(old self, self) and is_fresh(self)
 
-  self = App.new(@level, @seed)
+  self = App.new(@level, @seed, @tide_kind)
+}
+
+// Starts the same tangle afresh on the other tide.
+pub fn App.switch_tide(edit self) {
+  claim @level == old @level and @seed == old @seed and @tide_kind != old @tide_kind
+  claim is_fresh(self) and @beach.moorings == (old @puzzle).start.moorings
+
+  self = App.new(@level, @seed, if @tide_kind is :ordinary { :spring } else { :ordinary })
 }
 
 pub fn App.new_storm(edit self) {
-  claim @level == old @level and @seed != old @seed and is_fresh(self)
+  claim @level == old @level and @seed != old @seed and @tide_kind == old @tide_kind
+  claim is_fresh(self)
 
-  self = App.new(@level, @seed +% 1)
+  self = App.new(@level, @seed +% 1, @tide_kind)
 }
 
 pub fn App.next_level(self) -> Level? { Level.all.get(Int(@level) + 1) }
 
 // Goes on from a beach that has been saved. After the last, there's always another hurricane.
 pub fn App.go_on(edit self) {
+  claim @tide_kind == old @tide_kind
   claim if (old @beach).outcome() is :saved {
     Int(@level) == min(Int(old @level) + 1, Level.all.size - 1) and is_fresh(self)
   } else {
@@ -203,7 +218,7 @@ pub fn App.go_on(edit self) {
   }
 
   if @beach.outcome() is not :saved { return }
-  if @next_level() is some(level) { self = App.new(level, @seed) } else { @new_storm() }
+  if @next_level() is some(level) { self = App.new(level, @seed, @tide_kind) } else { @new_storm() }
 }
 
 pub fn App.start_replay(edit self) {

@@ -1,4 +1,4 @@
-// over-and-under [--beach N] [--seed N]
+// over-and-under [--beach N] [--seed N] [--tide ordinary|spring]
 //
 // Runs the game on the terminal until the player quits.
 import cli
@@ -7,6 +7,7 @@ import screen_io { ScreenIo }
 import terminal
 import extra/term_ui as ui
 import ./app { App }
+import ./beach { TideKind }
 import ./storm { Level, Seed }
 import ./view
 
@@ -14,11 +15,12 @@ type BeachNumber = Int where 1 <= it <= Level.all.size, "has to be from 1 to 8"
 
 // Untangle the boats' lines before the tide comes in.
 data Options {
-  beach: BeachNumber = 1,  // the beach to start on, from 1 to 8
-  seed: Seed?,             // play the same tangles as another game with this seed
+  beach: BeachNumber = 1,      // the beach to start on, from 1 to 8
+  seed: Seed?,                 // play the same tangles as another game with this seed
+  tide: TideKind = :ordinary,  // the tide to start on
 }
 
-Options is cli.Cli { beach as "--beach N", seed as "--seed N" }
+Options is cli.Cli { beach as "--beach N", seed as "--seed N", tide as "--tide" }
 
 // A seed that's drawn at random is short enough to copy from the screen.
 const random_seeds = 100_000
@@ -41,8 +43,8 @@ fn run_on_screen(edit app: App) -> ui.Ending {
 
 fn main() -> u8 {
   options = cli.read<Options>("over-and-under") catch e { return cli.report(e) }
-  var app =
-    App.new(Level.all[options.beach - 1], options.seed else Seed(Random.below(random_seeds)))
+  seed = options.seed else Seed(Random.below(random_seeds))
+  var app = App.new(Level.all[options.beach - 1], seed, options.tide)
   if options.beach == 1 { app.open_help() }
   ending = run_on_screen(edit app) catch e {
     return io.report(1, "over-and-under: can't use the terminal: {e}")

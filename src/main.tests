@@ -48,3 +48,16 @@ test "a beach that doesn't exist is refused" {
   Env.arguments = ["--beach", each("0", "9")]
   expect main() == 2
 }
+
+test "--tide chooses the tide to start on" {
+  run_as_written()
+  tide = each("ordinary", "spring")
+  Env.arguments = ["--beach", "8", "--seed", "2", "--tide", tide]
+  Stdin.after(1s, "q")
+  expect main() == 0 and Stdout.out.contains(if tide == "spring" { "44m" } else { "64m" })
+}
+
+test "a tide that doesn't exist is refused" {
+  Env.arguments = ["--tide", "neap"]
+  expect main() == 2 and Log.lines.any(line => line.contains("--tide"))
+}

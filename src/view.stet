@@ -51,6 +51,7 @@ fn handle_keys(edit app: App) {
   if is_typed('z') or ui.is_pressed(:backspace) { app.take_back() }
   if is_typed('r') { app.restart() }
   if is_typed('n') { app.new_storm() }
+  if is_typed('t') { app.switch_tide() }
   if ui.is_pressed(:enter) { app.go_on() }
   if is_typed('s') { app.start_replay() }
   if is_typed('?') { app.open_help() }
@@ -64,7 +65,12 @@ fn run_replay(edit app: App) {
 fn show_beach(app: App) {
   beach = if app.replay is some(replay) { replay.beach } else { app.beach }
   ui.row(() => {
-    ui.label(" Over and Under ", style: Style { bold: true })
+    // With a long seed, there's no room for both the game's name and the tide's.
+    match app.tide_kind {
+      :ordinary => ui.label(" Over and Under ", style: Style { bold: true })
+      :spring => ui.label(" Spring tide ", style: Style { color: :cyan, bold: true })
+    }
+
     ui.label(" Beach {Int(app.level) + 1} of {Level.all.size}: {app.level.title}")
     ui.spacer()
     ui.label("seed {app.seed}  minute {beach.minute} ")
@@ -95,6 +101,7 @@ fn show_beach(app: App) {
     ("z", "take back"),
     ("r", "restart"),
     ("n", "new tangle"),
+    ("t", "switch tide"),
     ("s", "show me"),
     ("?", "help"),
     ("q", "quit"),

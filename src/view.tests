@@ -1,4 +1,5 @@
 // A Session runs the view with no terminal.
+import ./beach { TideKind }
 import ./moorings { Move }
 import ./storm { Seed }
 
@@ -25,7 +26,7 @@ table keys_for(move: Move) -> Str {
 fn winning_keys(app: App) -> Text { app.puzzle.solution.map(move => keys_for(move)).join("") }
 
 test "every beach can be won from the keyboard" {
-  var app = App.new(each(Level.all), each(0, 1))
+  var app = App.new(each(Level.all), each(0, 1), each(TideKind.all))
   expect type_into(edit app, winning_keys(app)).contains("Every line is coiled")
 }
 
@@ -100,7 +101,7 @@ test "r brings back the same tangle, and n another" {
 }
 
 test "whatever is typed, r starts a beach that can be won" (level: Level, choices: List<u8>) {
-  keys = "jjk  oouupczrn\r"
+  keys = "jjk  oouupczrnt\r"
   var app = App.new(level, 3)
   typed = choices.first_items(60).map(choice => keys[choice % keys.size..][..1]).join("")
   expect not type_into(edit app, typed).contains("…")
@@ -157,12 +158,13 @@ test "the longest seed doesn't run into the beach's name" {
 
 test "the title gives the beach, the seed and the minute apart, all through any beach" {
   level = each(Level.all)
-  var app = App.new(level, each(0, Seed.max_value()))
+  var app = App.new(level, each(0, Seed.max_value()), each(TideKind.all))
   for move in copy app.puzzle.solution {
     app.play(move)
     screen = type_into(edit app, "")
     title = screen.lines()[0]
     expect title.contains(" Beach {Int(level) + 1} of 8: ") and title.contains(" {level.title}  ")
+    expect title.contains("Spring tide") == (app.tide_kind is :spring)
     expect title.ends_with("  seed {app.seed}  minute {app.beach.minute}")
   }
 }
@@ -181,4 +183,57 @@ test "the replay plays the best way, and the verdict compares the player's time 
 
   reversal = storm.puzzle(:hurricane, 2).solution.map(move => keys_for(move)).join("")
   expect type_into(edit app, "s" + reversal).contains("in 61 minutes! The old fisher needs 49.")
+}
+
+// The countdowns on the screen, from the top row down.
+fn minutes_shown(screen: Str) -> List<Int> {
+  screen.lines().filter(line => line.contains("●")).map(line => {
+    countdown = line.words().last() else ""
+    countdown.trim_suffix("m").to_int() else panic("there's no countdown in {line}")
+  })
+}
+
+test "t starts the same tangle on the spring tide, and Enter keeps to it" {
+  var app = App.new(:breeze, 1)
+  ropes = copy app.beach.moorings
+  expect minutes_shown(type_into(edit app, "")) == [26, 22]
+
+  var screen = type_into(edit app, "jtz")
+  expect minutes_shown(screen) == [6, 5] and app.beach.moorings == ropes
+  expect screen.contains("Spring tide") and screen.contains("minute 0")
+  expect screen.contains("no move to take back")
+
+  screen = type_into(edit app, " uop jc")
+  expect screen.contains("Petrel's line is coiled") and screen.contains("minute 5")
+  expect app.beach.moorings.fisher == 0
+  expect type_into(edit app, "c").contains("in 6 minutes! That matches the old fisher.")
+
+  screen = type_into(edit app, "\r")
+  expect screen.contains("Spring tide  Beach 2") and minutes_shown(screen) == [9, 8, 4]
+  screen = type_into(edit app, "t")
+  expect not screen.contains("Spring") and minutes_shown(screen) == [23, 20, 12]
+}
+
+test "r and n keep the tide, and so does Enter after the last beach" {
+  kind = each(TideKind.all)
+  var app = App.new(:hurricane, 1, kind)
+  _ = type_into(edit app, each("jr", "jn", winning_keys(app) + "\r"))
+  expect app.beach == App.new(:hurricane, app.seed, kind).beach and app.tide_kind == kind
+}
+
+test "a beach that's saved on the ordinary tide offers t as well as Enter" {
+  var app = App.new(each(:breeze, :hurricane), 1, each(TideKind.all))
+  screen = type_into(edit app, winning_keys(app))
+  expect screen.lines()[21].contains("Enter") and screen.lines()[21].ends_with(".")
+  expect screen.lines()[21].contains(", or t ") == (app.tide_kind is :ordinary)
+}
+
+test "the replay saves every boat on the spring tide, and t does nothing while it runs" {
+  var app = App.new(:hurricane, 2)
+  expect minutes_shown(type_into(edit app, "")) == [64, 62, 57, 49, 36, 25, 14]
+  expect minutes_shown(type_into(edit app, "t")) == [44, 43, 42, 36, 28, 18, 12]
+  _ = watch_replay(edit app)
+  screen = type_into(edit app, "t")
+  expect screen.contains("has saved every boat") and screen.count("(@)") == 7
+  expect screen.contains("Spring tide") and screen.contains("minute 44")
 }

@@ -1,6 +1,6 @@
 // What the game says to the player below the beach.
 import ./app { App, News }
-import ./beach
+import ./beach { TideKind }
 import ./boats { Boat }
 import ./moorings { Move, Refusal }
 import ./tangle { Row }
@@ -63,12 +63,17 @@ fn verdict(app: App) -> Text {
 pub fn prompt(app: App) -> Text {
   if app.replay is not none { return "Press s to go back to your own work." }
   match app.beach.outcome() {
-    :saved if app.next_level() is none =>
-      "You've weathered them all. Enter brings another hurricane."
-    :saved => "Press Enter for the next beach."
+    :saved => ways_on(app.next_level() is none, app.tide_kind)
     :adrift(_) => "Press z to take a move back, or r to start this beach again."
     :unfinished => next_step(app)
   }
+}
+
+table ways_on(is_last_beach: Bool, tide: TideKind) -> Str {
+  false | :ordinary => "Press Enter for the next beach, or t to try this one on the spring tide."
+  false | :spring   => "Press Enter for the next beach."
+  true  | :ordinary => "You've weathered them all. Enter brings another hurricane, or t a spring tide."
+  true  | :spring   => "You've weathered them all. Enter brings another hurricane."
 }
 
 fn next_step(app: App) -> Text {
