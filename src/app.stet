@@ -1,5 +1,6 @@
 // The state of the game, and what the player can do to it. This knows nothing about keys or cells.
 import ./beach { Beach, TideKind, follows, saves }
+import ./hint { Hint, hint_for }
 import ./moorings { Move, Refusal }
 import ./storm { Level, Puzzle, Seed }
 import ./tangle { Heading, Pass, Row }
@@ -17,6 +18,7 @@ pub type App {
   pub readonly puzzle: Puzzle,
   pub readonly beach: Beach,
   pub readonly news: News? = none,
+  pub readonly hint: Hint? = none,
   pub readonly replay: Replay? = none,
   pub readonly is_help_open: Bool = false,
   heading: Heading = :down,
@@ -29,6 +31,8 @@ pub type App {
   claim every minute, earlier in @past {
     earlier.minute == minute and earlier.tide == @beach.tide and earlier.outcome() is :unfinished
   }
+  // A hint is never left over from another position.
+  claim if @hint is some(shown) { shown == hint_for(@beach, @past) }
   // What's left of the solution wins the replay's beach.
   claim if @replay is some(replay) {
     replay.moves_made <= @puzzle.solution.size
@@ -69,12 +73,15 @@ spec fn is_taken_back(before: App, after: App) -> Bool {
 }
 
 spec fn is_fresh(app: App) -> Bool {
-  app.beach == app.puzzle.start and app.past.is_empty() and app.replay is none
+  app.beach == app.puzzle.start and app.past.is_empty() and app.replay is none and app.hint is none
 }
 
 pub fn App.new(level: Level, seed: Seed, tide_kind: TideKind = :ordinary) -> App {
   claim result.level == level and result.seed == seed and result.tide_kind == tide_kind
   claim is_fresh(result)
+
+  // A seed has the same tangle on both tides.
+  claim result.beach.moorings == storm.puzzle(level, seed).start.moorings
 
   puzzle = storm.puzzle(level, seed).on_tide(tide_kind)
   App { level, seed, tide_kind, puzzle, beach: puzzle.start }
@@ -135,6 +142,7 @@ pub fn App.pick_up_or_put_down(edit self) {
 pub fn App.play(edit self, move: Move) {
   claim is_played(old self, move, self)
   claim (@news is some(:refused(_))) == not (old @beach).allows(move)
+  claim @hint == if (old @beach).allows(move) { none } else { old @hint }
   claim never panics except ["deep recursion"]
 
   before = copy @beach
@@ -143,6 +151,7 @@ pub fn App.play(edit self, move: Move) {
     return
   }
 
+  @hint = none
   @news = match move {
     :pull => :slid_free(before.moorings.crossings.size - @beach.moorings.crossings.size)
     :coil => :coiled(before.moorings.fisher)
@@ -161,7 +170,17 @@ pub fn App.take_back(edit self) {
   }
 
   @news = none
-  if @past.pop() is some(earlier) { @beach = earlier } else { @news = :nothing_to_take_back }
+  if @past.pop() is some(earlier) {
+    (@beach, @hint) = (earlier, none)
+  } else {
+    @news = :nothing_to_take_back
+  }
+}
+
+pub fn App.ask_for_hint(edit self) {
+  claim self == App { ..old self, hint: hint_for(@beach, @past) }
+
+  @hint = hint_for(@beach, @past)
 }
 
 // After a move that takes time, and any moves after that, taking back their minutes gives exactly
@@ -194,7 +213,7 @@ pub fn App.restart(edit self) {
 // Starts the same tangle afresh on the other tide.
 pub fn App.switch_tide(edit self) {
   claim @level == old @level and @seed == old @seed and @tide_kind != old @tide_kind
-  claim is_fresh(self) and @beach.moorings == (old @puzzle).start.moorings
+  claim is_fresh(self)
 
   self = App.new(@level, @seed, if @tide_kind is :ordinary { :spring } else { :ordinary })
 }

@@ -1,4 +1,11 @@
-type Step = play(Move) | take_back | restart | start_replay | advance_replay | stop_replay
+type Step =
+  | play(Move)
+  | take_back
+  | restart
+  | ask_for_hint
+  | start_replay
+  | advance_replay
+  | stop_replay
 
 test "the game agrees with a plain list of beaches" (level: Level, steps: List<Step>) {
   var app = App.new(level, 1), now = copy app.beach, earlier = List<Beach>()
@@ -18,6 +25,7 @@ test "the game agrees with a plain list of beaches" (level: Level, steps: List<S
         app.restart()
         (now, earlier) = (storm.puzzle(level, 1).start, [])
       }
+      :ask_for_hint => app.ask_for_hint()
       :start_replay => app.start_replay()
       :advance_replay => app.advance_replay()
       :stop_replay => app.stop_replay()
