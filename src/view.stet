@@ -53,6 +53,7 @@ fn handle_keys(edit app: App) {
   if is_typed('n') { app.new_storm() }
   if is_typed('t') { app.switch_tide() }
   if ui.is_pressed(:enter) { app.go_on() }
+  if is_typed('h') { app.ask_for_hint() }
   if is_typed('s') { app.start_replay() }
   if is_typed('?') { app.open_help() }
 }
@@ -96,6 +97,7 @@ fn show_beach(app: App) {
     ("u", "under"),
     ("p", "pull tight"),
     ("c", "coil"),
+    ("h", "hint"),
   ])
   show_keys([
     ("z", "take back"),

@@ -1,5 +1,6 @@
 // A Session runs the view with no terminal.
 import ./beach { TideKind }
+import ./boats { Boat }
 import ./moorings { Move }
 import ./storm { Seed }
 
@@ -101,7 +102,7 @@ test "r brings back the same tangle, and n another" {
 }
 
 test "whatever is typed, r starts a beach that can be won" (level: Level, choices: List<u8>) {
-  keys = "jjk  oouupczrnt\r"
+  keys = "jjk  oouupczrnth\r"
   var app = App.new(level, 3)
   typed = choices.first_items(60).map(choice => keys[choice % keys.size..][..1]).join("")
   expect not type_into(edit app, typed).contains("…")
@@ -236,4 +237,118 @@ test "the replay saves every boat on the spring tide, and t does nothing while i
   screen = type_into(edit app, "t")
   expect screen.contains("has saved every boat") and screen.count("(@)") == 7
   expect screen.contains("Spring tide") and screen.contains("minute 44")
+}
+
+fn prompt_after(edit app: App, keys: Str) -> Text { type_into(edit app, keys).lines()[21].trim() }
+
+// The boat whose line ends in this row.
+fn boat_ending_in(app: App, row: Int) -> Str {
+  Boat.all[tangle.line_ending_in(app.beach.moorings.crossings, tangle.Row(row))].title
+}
+
+// Reads a hint that names a move, and returns the keys that a player would press for it.
+fn keys_for_hint(app: App, hint: Str) -> Text {
+  (row, is_carrying) = (app.beach.moorings.fisher, app.beach.moorings.is_carrying)
+  words = hint.strip_prefix("The old fisher says: ") else panic("he named no move: {hint}")
+  match words.trim_suffix(".").words().list() {
+    ["walk", way] => (if is_carrying { " " } else { "" }) + if way == "up" { "k" } else { "j" }
+    ["pull", "tight"] => "p"
+    ["coil", boat, "line"] if boat == "{Boat.all[row].title}'s" => "c"
+    ["carry", carried, "line", way, side, crossed] => {
+      (turn, next) = if way == "up," { ("k", row - 1) } else { ("j", row + 1) }
+      expect carried == "{boat_ending_in(app, row)}'s"
+        and crossed == "{boat_ending_in(app, next)}'s"
+      (if is_carrying { "" } else { " " }) + turn + side[..1]
+    }
+    else => panic("he said {hint}")
+  }
+}
+
+// Does what each hint on the screen says until the beach is saved, and returns the last screen.
+fn follow_hints(edit app: App) -> Text {
+  while app.beach.outcome() is not :saved {
+    hint = prompt_after(edit app, "h")
+    _ = type_into(edit app, keys_for_hint(app, hint))
+  }
+
+  type_into(edit app, "")
+}
+
+test "following the hints from minute 0 matches the old fisher" {
+  var app = App.new(:hurricane, 2)
+  expect follow_hints(edit app).contains("in 49 minutes! That matches the old fisher.")
+}
+
+test "a walk that the ordinary tide forgives has to be taken back on the spring tide" {
+  var app = App.new(:hurricane, 2, :spring)
+  expect prompt_after(edit app, "jjjjh").contains("no way from here. Take back 4 minutes,")
+  _ = type_into(edit app, "tjjjj")
+  expect follow_hints(edit app).contains("in 57 minutes")
+}
+
+test "he sees that a boat will be lost before it is" {
+  var app = App.new(:gale, 1, :spring)
+  expect minutes_shown(type_into(edit app, "")) == [22, 21, 20, 14, 6]
+  expect prompt_after(edit app, "jj jujopch").starts_with("The old fisher says: ")
+  expect app.beach.minute == 6
+  expect prompt_after(edit app, "k ku j jopch").contains("Take back 4 minutes")
+  expect app.beach.minute == 12 and app.beach.outcome() is :unfinished
+  _ = type_into(edit app, "zzzz")
+  expect follow_hints(edit app).contains("in 22 minutes")
+}
+
+test "a crossing on the wrong side is undone by hand, if there's time" {
+  var app = App.new(:breeze, 1)
+  expect type_into(edit app, " oh").contains("minute 1")
+  expect follow_hints(edit app).contains("in 9 minutes")
+  expect prompt_after(edit app, "t oh").contains("Take back 1 minute,")
+}
+
+test "he says to pull, to coil, and that there's nothing left to do" {
+  var app = App.new(:breeze, 1)
+  expect prompt_after(edit app, "j ouh") == "The old fisher says: pull tight."
+  expect prompt_after(edit app, "ph") == "The old fisher says: coil Petrel's line."
+  screen = type_into(edit app, "ckch")
+  expect screen.contains("there's nothing left to do") and screen.contains("Every line is coiled")
+}
+
+test "with a boat adrift, he gives the fewest minutes to take back" {
+  var app = App.new(:near_gale, 1)
+  screen = type_into(edit app, "jkjkjkjkjh")
+  expect screen.contains("reached Fulmar's line") and screen.contains("minute 9")
+  expect screen.contains("no way from here. Take back 4 minutes,")
+
+  _ = type_into(edit app, "zzzz")
+  while not app.beach.moorings.is_coiled[3] {
+    hint = prompt_after(edit app, "h")
+    _ = type_into(edit app, keys_for_hint(app, hint))
+  }
+
+  expect app.beach.minute == 9 and follow_hints(edit app).contains("in 20 minutes")
+}
+
+test "a hint stays until the next move, taking back or fresh start" {
+  var app = App.new(:squall, 1)
+  hint = prompt_after(edit app, " oh")
+  expect hint.starts_with("The old fisher")
+
+  // These ask again, turn, try a move that's refused, and visit the help and the replay.
+  expect prompt_after(edit app, each("h", "k", "c", "\r", "??", "ss")) == hint
+  expect not prompt_after(edit app, each(" ", "o", "z", "r", "n", "t")).contains("old fisher")
+}
+
+test "h does nothing during the replay" {
+  var app = App.new(:squall, 1)
+  expect prompt_after(edit app, "sh") == "Press s to go back to your own work."
+  expect not prompt_after(edit app, "s").contains("old fisher")
+}
+
+test "the longest title and every key can be read whole on a spring tide" {
+  var app = App.new(:violent, Seed.max_value(), :spring)
+  screen = type_into(edit app, "h")
+  expect minutes_shown(screen) == [35, 34, 33, 32, 24, 14, 8]
+  lines = screen.lines().map(line => line.words().list().join(" "))
+  expect lines[0] == "Spring tide Beach 7 of 8: Violent Storm seed 4294967295 minute 0"
+  expect lines[22] == "↑↓ walk space pick up/put down o over u under p pull tight c coil h hint"
+  expect lines[23] == "z take back r restart n new tangle t switch tide s show me ? help q quit"
 }

@@ -2,6 +2,7 @@
 import ./app { App, News }
 import ./beach { TideKind }
 import ./boats { Boat }
+import ./hint { Hint }
 import ./moorings { Move, Refusal }
 import ./tangle { Row }
 
@@ -62,6 +63,7 @@ fn verdict(app: App) -> Text {
 // Says what can be done next.
 pub fn prompt(app: App) -> Text {
   if app.replay is not none { return "Press s to go back to your own work." }
+  if app.hint is some(hint) { return hint_text(app, hint) }
   match app.beach.outcome() {
     :saved => ways_on(app.next_level() is none, app.tide_kind)
     :adrift(_) => "Press z to take a move back, or r to start this beach again."
@@ -74,6 +76,29 @@ table ways_on(is_last_beach: Bool, tide: TideKind) -> Str {
   false | :spring   => "Press Enter for the next beach."
   true  | :ordinary => "You've weathered them all. Enter brings another hurricane, or t a spring tide."
   true  | :spring   => "You've weathered them all. Enter brings another hurricane."
+}
+
+fn hint_text(app: App, hint: Hint) -> Text {
+  match hint {
+    :next(move) => "The old fisher says: {instruction(app, move)}."
+    :take_back(minutes) => "The old fisher sees no way from here. Take back {minutes.with_noun("minute", "minutes")}, with z."
+    :nothing_left => "The old fisher says there's nothing left to do. Press Enter or t."
+  }
+}
+
+fn instruction(app: App, move: Move) -> Text {
+  ropes = app.beach.moorings
+  here = end_in(app, ropes.fisher)
+  match move {
+    :walk(heading) => "walk {heading}"
+    :cross(heading, pass) => {
+      row = ropes.next_row(heading) else panic("a hint's move is a legal one")
+      "carry {here}'s line {heading}, {pass} {end_in(app, row)}'s"
+    }
+    :pull => "pull tight"
+    :coil => "coil {here}'s line"
+    :pick_up | :put_down => panic("a hint's move takes time")
+  }
 }
 
 fn next_step(app: App) -> Text {
