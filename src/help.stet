@@ -14,14 +14,17 @@ const method = "Work from the right, where the free ends are. A line with no cro
 
 const time = "A step, a crossing, a pull and a coil each take a minute, and thinking takes none. One pull can clear many crossings, so save them up when time is short, and free the lowest boat first."
 
+const extras = "Press h for a hint: the old fisher names your best move from here, or the minutes to take back. Press t to start afresh on the other tide. The spring tide leaves no time to waste."
+
 // Draws the page over the rest of the screen, and returns true when the player closes it.
-pub fn show() -> Bool {
+pub fn show(title: Str) -> Bool {
   var is_closed = false
-  ui.dialog("help", "Over and Under", width: :fixed(74), gap: 1, () => {
+  ui.dialog("help", title, width: :fixed(74), gap: 1, () => {
     ui.text(aim)
     ui.column(() => for line in crossings.lines() { ui.label(line, style: Style { bold: true }) })
     ui.text(method)
     ui.text(time)
+    ui.text(extras)
     ui.label("Press Enter to go to the beach.", style: Style { color: :cyan })
     for key in [tui.Key.enter, :escape, :char(' '), :char('?')] {
       if ui.is_pressed(key) { is_closed = true }

@@ -34,7 +34,7 @@ pub fn show(edit app: App) {
 
     if app.replay is none { handle_keys(edit app) } else { run_replay(edit app) }
     show_beach(app)
-    if app.is_help_open and help.show() { app.close_help() }
+    if app.is_help_open and help.show(wording.title(app.tide_kind)) { app.close_help() }
   })
 }
 
@@ -66,12 +66,7 @@ fn run_replay(edit app: App) {
 fn show_beach(app: App) {
   beach = if app.replay is some(replay) { replay.beach } else { app.beach }
   ui.row(() => {
-    // With a long seed, there's no room for both the game's name and the tide's.
-    match app.tide_kind {
-      :ordinary => ui.label(" Over and Under ", style: Style { bold: true })
-      :spring => ui.label(" Spring tide ", style: Style { color: :cyan, bold: true })
-    }
-
+    ui.label(" {wording.title(app.tide_kind)} ", style: Style { bold: true })
     ui.label(" Beach {Int(app.level) + 1} of {Level.all.size}: {app.level.title}")
     ui.spacer()
     ui.label("seed {app.seed}  minute {beach.minute} ")

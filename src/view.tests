@@ -352,3 +352,11 @@ test "the longest title and every key can be read whole on a spring tide" {
   expect lines[22] == "↑↓ walk space pick up/put down o over u under p pull tight c coil h hint"
   expect lines[23] == "z take back r restart n new tangle t switch tide s show me ? help q quit"
 }
+
+test "the help explains h and t, and doesn't hide that it's a spring tide" {
+  var app = App.new(each(:breeze, :hurricane), 1, :spring)
+  screen = type_into(edit app, "?", each((80, 24), (80, 22)))
+  expect screen.contains("The storm has") and screen.contains("Press Enter to go")
+  expect screen.contains("Press h for a hint") and screen.contains("Press t to start afresh")
+  expect screen.lines()[0].contains(" Spring tide ")
+}

@@ -1,10 +1,16 @@
-// What the game says to the player below the beach.
+// What the game says to the player around the beach.
 import ./app { App, News }
 import ./beach { TideKind }
 import ./boats { Boat }
 import ./hint { Hint }
 import ./moorings { Move, Refusal }
 import ./tangle { Row }
+
+// With a long seed, there's no room for both the game's name and the tide's.
+pub table title(tide: TideKind) -> Str {
+  :ordinary => "Over and Under"
+  :spring   => "Spring tide"
+}
 
 table refusal_text(refusal: Refusal) -> Str {
   :off_the_beach    => "There's no line beyond this one."
