@@ -1,6 +1,7 @@
 #!/usr/bin/env python3
-# Wins the largest beach in the built program, on a terminal of 80 by 24.
-import fcntl, os, pty, select, struct, subprocess, termios, time
+# Wins the largest beach in the built program, on a terminal of 80 by 24, and checks that hints and
+# new beaches come within a second.
+import fcntl, os, pty, re, select, struct, subprocess, termios, time
 
 WINNING_KEYS = (
     "jjjj jujo kk joju pc" "kkkk joju k jujo pc" "kkkkk jujujojo pc"
@@ -24,12 +25,30 @@ def read_until(is_done, what):
             output += os.read(terminal, 65536)
 
 
+def press(keys, shown):
+    # Ctrl-L redraws the whole screen, so that the words arrive in one piece. A space may come as a
+    # move of the cursor.
+    os.write(terminal, keys.encode() + b"\x0c")
+    read_until(lambda output: shown.encode() in re.sub(rb"\x1b\[\d+;\d+H", b" ", output), shown)
+
+
+def press_promptly(key, shown):
+    began = time.monotonic()
+    press(key, shown)
+    took = time.monotonic() - began
+    assert took < 1, f"{key} took {took:.2f} s"
+
+
 try:
     read_until(lambda output: b"Hurricane" in output, "the beach")
+    press_promptly("h", "The old fisher says")
+    press(WINNING_KEYS, "Every line is coiled")
 
-    # Ctrl-L redraws the whole screen, so that the words arrive in one piece.
-    os.write(terminal, WINNING_KEYS.encode() + b"\x0c")
-    read_until(lambda output: b"Every line is coiled" in output, "the win")
+    # He has to search from every minute that's taken back.
+    press("r" + WINNING_KEYS[:WINNING_KEYS.index("c") + 1] + "k" + "kj" * 7, "adrift")
+    press_promptly("h", "sees no way from here")
+    press_promptly("t", "Spring tide")
+    press_promptly("n", "seed 3")
     os.write(terminal, b"q")
     read_until(lambda _: game.poll() is not None, "the end")
     assert game.returncode == 0, game.returncode
