@@ -104,33 +104,6 @@ pub spec fn saves(start: Beach, moves: [Move]) -> Bool {
   }
 }
 
-// The beach accepts these moves one after another, and they leave it as `end`.
-pub spec fn leads_to(start: Beach, moves: [Move], end: Beach) -> Bool {
-  move = moves.last() else return start == end
-  any before: Beach {
-    leads_to(start, moves[..moves.size - 1], before)
-      and before.allows(move)
-      and follows(before, move, end)
-  }
-}
-
-pub proof fn saves_by_way_of(start: Beach, moves: [Move], end: Beach, rest: [Move]) {
-  require leads_to(start, moves, end), saves(end, rest)
-  claim saves(start, moves + rest)
-  decreases moves.size
-
-  if moves.last() is some(move) {
-    spec earlier = moves[..moves.size - 1]
-    prove every before: Beach {
-      if leads_to(start, earlier, before) and before.allows(move) and follows(before, move, end) {
-        saves(start, moves + rest)
-      }
-    } by {
-      saves_by_way_of(start, earlier, before, [move] + rest)
-    }
-  }
-}
-
 // Makes the move and lets its time pass, or fails with a Refusal.
 pub fn Beach.play(edit self, move: Move) {
   claim succeeds == (old self).allows(move)

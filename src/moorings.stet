@@ -114,9 +114,8 @@ spec fn crossings_follow(before: Moorings, move: Move, after: [Crossing]) -> Boo
       and after == before.crossings + [added]
       and added.gap == min(before.fisher, before.row_after(move))
       and (row_on_top(added) == before.fisher) == (pass is :over)
-    :pull => is_pulled_tight(before.crossings, after)
-      and tangle.pulled(before.crossings) is some(tight)
-      and after == tight
+    :pull =>
+      is_pulled_tight(before.crossings, after) and after == tangle.after_pull(before.crossings)
     :walk(_) | :pick_up | :put_down | :coil => after == before.crossings
   }
 }
@@ -177,7 +176,11 @@ pub fn Moorings.play(edit self, move: Move) {
       @crossings.push(Crossing { gap: min(row, @fisher), top })
       @fisher = row
     }
-    :pull => @crossings = tangle.pulled(@crossings) else fail Refusal.nothing_slides
+    :pull => {
+      tight = tangle.tightened(@crossings)
+      if tight.size == @crossings.size { fail Refusal.nothing_slides }
+      @crossings = tight
+    }
     :coil => {
       if @is_coiled[@fisher] { fail Refusal.no_line_here }
       if not @is_clear(@fisher) { fail Refusal.still_crossed }

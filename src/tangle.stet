@@ -47,16 +47,41 @@ pub spec fn uses_gap(crossings: [Crossing], gap: Int) -> Bool {
   any crossing in crossings { crossing.gap == gap }
 }
 
-// Returns the tangle after a pull, or none if nothing slides.
-pub fn pulled(crossings: [Crossing]) -> List<Crossing>? {
-  tight = tightened(crossings)
-  if tight.size < crossings.size { tight } else { none }
+// These three say that what a pull leaves depends only on what its first tug does, and that a tug
+// goes a crossing at a time. They say nothing about which crossings go.
+pub spec fn after_pull(crossings: [Crossing]) -> [Crossing] {
+  claim after_tug(result) == result
+  decreases crossings.size
+
+  tighter = after_tug(crossings)
+  if tighter.size < crossings.size { after_pull(tighter) } else { crossings }
+}
+
+pub spec fn after_tug(crossings: [Crossing]) -> [Crossing] {
+  claim result == crossings or result.size < crossings.size
+  claim if is_tight(crossings) { result == crossings }
+
+  last = crossings.last() else return []
+  after_tug_with(after_tug(crossings[..crossings.size - 1]), last)
+}
+
+pub spec fn after_tug_with(tight: [Crossing], added: Crossing) -> [Crossing] {
+  opaque
+
+  claim result == tight + [added] or (result.size < tight.size and gives_way(tight, added))
+
+  if tight.size <= 1 << 48 and tugged_with(tight, added) returns _ {
+    tugged_with(tight, added)
+  } else {
+    tight + [added]
+  }
 }
 
 // Returns what's left after the lines are pulled tight, with all of their ends held in place.
 pub fn tightened(crossings: [Crossing]) -> List<Crossing> {
   // Real rope could slide from the one tangle to the other.
   claim at_ends(result) == at_ends(crossings)
+  claim result == after_pull(crossings)
 
   // A pull only ever helps, and leaves no loose loop or loose line behind.
   claim if is_tight(crossings) { result == crossings } else { result.size <= crossings.size - 2 }
@@ -83,6 +108,7 @@ pub fn tightened(crossings: [Crossing]) -> List<Crossing> {
         }
       })
 
+    invariant after_pull(tight) == after_pull(crossings)
     decreases tight.size
 
     // Crossings that slide free can loosen others that were already passed, so go over them again.
@@ -95,6 +121,7 @@ pub fn tightened(crossings: [Crossing]) -> List<Crossing> {
 // Tries once to cancel each crossing against those that are nearer the boats.
 pub fn tugged(crossings: [Crossing]) -> List<Crossing> {
   claim at_ends(result) == at_ends(crossings)
+  claim result == after_tug(crossings)
   claim if is_tight(crossings) { result == crossings } else { result.size <= crossings.size - 2 }
   claim every count: Size {
     if is_walked_back(crossings, count) {
@@ -113,6 +140,7 @@ pub fn tugged(crossings: [Crossing]) -> List<Crossing> {
   for at, crossing in crossings {
     // What's been tugged so far is the same rope as the crossings that it came from.
     invariant at_ends(tight) == at_ends(crossings[..at])
+    invariant tight == after_tug(crossings[..at])
 
     // It grows as far as where the fisher turned back, and then shrinks a crossing at a time.
     invariant every count: Size {
@@ -139,7 +167,7 @@ pub fn tugged(crossings: [Crossing]) -> List<Crossing> {
 }
 
 // Takes a tug one crossing further. `tight` is what it has made of those nearer the boats.
-pub fn tugged_with(take tight: List<Crossing>, added: Crossing) -> List<Crossing> {
+pub fn tugged_with(tight: [Crossing], added: Crossing) -> List<Crossing> {
   shorter = canceled_by(tight, added) else stretch.shortened(tight, added)
   shorter else tight + [added]
 }

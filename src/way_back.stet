@@ -2,9 +2,10 @@
 //
 // It plays every way back at once on copies of the real beach, a minute at a time, so the first to
 // save the beach is a best way.
-import ./beach { Beach, Tide, leads_to, saves }
+import ./beach { Beach, Tide, minutes_for, saves }
 import ./moorings { Move }
-import ./tangle { Crossing, Gap, Row }
+import ./tangle { Crossing, Gap, Row, after_tug }
+import ./way_law { is_way_back, leads_to, left_to_undo, undone_at }
 
 // The moves that take time. Among ways that are equally quick, he prefers them in this order.
 const timed_moves: [Move] = [
@@ -39,13 +40,21 @@ type Water = as_timed | at_his_heels
 
 // Returns a way back that finishes soonest, or none if there's no way back.
 pub fn best_way(start: Beach) -> List<Move>? {
-  claim if result is some(way) { saves(start, way) }
+  claim if result is some(way) {
+    saves(start, way) and is_way_back(start, way, finish_of(start, way))
+  }
+
   claim terminates
   claim never panics except ["deep recursion"]
 
   done = try first_to_finish(start, :as_timed)
-  proof beach.saves_by_way_of(start, done.moves, done.beach, [])
+  proof way_law.ways_join(start, done.moves, done.beach, [], done.beach.minute)
+  proof way_law.way_back_saves(start, done.moves, done.beach.minute)
   done.moves
+}
+
+pub spec fn finish_of(start: Beach, moves: [Move]) -> Int {
+  start.minute + moves.sum(move => minutes_for(move))
 }
 
 // Returns the spring tide for a beach at minute 0, or none if there's no way back.
@@ -93,6 +102,8 @@ fn first_to_finish(start: Beach, water: Water) -> Trail? {
 
 spec fn Trail.is_from(self, start: Beach, water: Water) -> Bool {
   @beach.tide.is_no_later_than(start.tide)
+    and @to_undo == left_to_undo(@beach.moorings.crossings)
+    and @tugged == after_tug(@beach.moorings.crossings)
     and if water is :as_timed { leads_to(start, @moves, @beach) }
 }
 
@@ -111,8 +122,21 @@ fn first_arrivals(take trails: List<Trail>, edit reached: Set<Position>) -> List
 
 fn Trail.new(start: Beach) -> Trail {
   crossings = start.moorings.crossings
+  Trail {
+    moves: [],
+    beach: start,
+    to_undo: not_undone(crossings),
+    tugged: tangle.tugged(crossings),
+  }
+}
+
+fn not_undone(crossings: [Crossing]) -> List<Crossing> {
+  claim result == left_to_undo(crossings)
+
   var to_undo = List<Crossing>()
-  for crossing in crossings {
+  for count, crossing in crossings {
+    invariant to_undo == left_to_undo(crossings[..count])
+
     if undone_by(to_undo, crossing) is some(at) {
       to_undo.remove(at)
     } else {
@@ -120,11 +144,13 @@ fn Trail.new(start: Beach) -> Trail {
     }
   }
 
-  Trail { moves: [], beach: start, to_undo, tugged: tangle.tugged(crossings) }
+  to_undo
 }
 
 // Finds the crossing that `added` walks back, which has to be the outermost on both of its rows.
-fn undone_by(to_undo: [Crossing], added: Crossing) -> Size? {
+fn undone_by(to_undo: [Crossing], added: Crossing) -> Int? {
+  claim result == undone_at(to_undo, added)
+
   at = try to_undo.find_last_where(crossing => not tangle.are_apart(crossing.gap, added.gap))
   if to_undo[at].gap == added.gap and to_undo[at].top != added.top { at } else { none }
 }
@@ -136,38 +162,36 @@ fn Trail.after(self, move: Move, water: Water) -> Trail? {
   }
 
   ropes = @beach.moorings
-  if move is :coil and ropes.is_coiled[ropes.fisher + 1..].has(false) { return none }
-
   var next = copy self
   if move is :coil and water is :at_his_heels { next.beach.hasten_flood(ropes.fisher) }
-  {
-    if move is :cross(_, _) and not ropes.is_carrying { next.play(:pick_up) }
-    if move is :walk(_) and ropes.is_carrying { next.play(:put_down) }
-    next.play(move)
-  } catch _ {
+  if move is :cross(_, _) and not ropes.is_carrying { next = try next.extended(:pick_up) }
+  if move is :walk(_) and ropes.is_carrying { next = try next.extended(:put_down) }
+  next = try next.extended(move)
+  if next.beach.outcome() is :adrift(_) { none } else { next }
+}
+
+// Returns none if the game refuses the move, or a way back wouldn't make it.
+fn Trail.extended(take self, move: Move) -> Trail? {
+  claim every start: Beach, water: Water {
+    if result is some(next) and (old self).is_from(start, water) { next.is_from(start, water) }
+  }
+
+  if move is :coil and @beach.moorings.is_coiled[@beach.moorings.fisher + 1..].has(false) {
     return none
   }
 
-  if next.beach.outcome() is :adrift(_) { return none }
+  @beach.play(move) catch _ { return none }
+  @moves.push(move)
 
-  crossings = next.beach.moorings.crossings
+  crossings = @beach.moorings.crossings
   if move is :cross(_, _) {
     added = crossings[crossings.size - 1]
-    next.to_undo.remove(try undone_by(@to_undo, added))
-    next.tugged = tangle.tugged_with(@tugged, added)
+    @to_undo.remove(try undone_by(@to_undo, added))
+    @tugged = tangle.tugged_with(@tugged, added)
   }
 
-  if move is :pull { (next.to_undo, next.tugged) = (crossings, crossings) }
-  next
-}
-
-fn Trail.play(edit self, move: Move) {
-  claim every start: Beach {
-    if succeeds and leads_to(start, old @moves, old @beach) { leads_to(start, @moves, @beach) }
-  }
-
-  @beach.play(move)
-  @moves.push(move)
+  if move is :pull { (@to_undo, @tugged) = (not_undone(crossings), crossings) }
+  self
 }
 
 fn Trail.position(self) -> Position {

@@ -1,0 +1,85 @@
+// What a way back is. Only claims use this.
+import ./beach { Beach, follows, saves }
+import ./moorings { Move }
+import ./slack { are_opposite, share_a_row }
+import ./tangle { Crossing }
+
+// Where the crossing is that `added` walks back, if it has none further out on either of its rows.
+pub spec fn undone_at(to_undo: [Crossing], added: Crossing) -> Int? {
+  at = to_undo.find_last_where(crossing => share_a_row(crossing, added)) else return none
+  if are_opposite(to_undo[at], added) { at } else { none }
+}
+
+// The crossings that haven't been walked back, with the player's mistakes among them.
+pub spec fn left_to_undo(crossings: [Crossing]) -> [Crossing] {
+  claim result.size <= crossings.size
+
+  last = crossings.last() else return []
+  left = left_to_undo(crossings[..crossings.size - 1])
+  if undone_at(left, last) is some(at) { left.without(at) } else { left + [last] }
+}
+
+// The game accepts the move, and a way back may make it. That coils the lines from the lowest up,
+// and crosses only to undo a crossing.
+pub spec fn is_step_back(before: Beach, move: Move, after: Beach) -> Bool {
+  ropes = before.moorings
+  before.allows(move) and follows(before, move, after) and match move {
+    :coil => every row in ropes.fisher + 1..ropes.is_coiled.size { ropes.is_coiled[row] }
+    :cross(_, _) => after.moorings.crossings.last() is some(added)
+      and undone_at(left_to_undo(ropes.crossings), added) is not none
+    :walk(_) | :pick_up | :put_down | :pull => true
+  }
+}
+
+// The moves are a way back from `start`, which saves the beach at minute `finish`.
+pub spec fn is_way_back(start: Beach, moves: [Move], finish: Int) -> Bool {
+  claim if result {
+    finish == start.minute + moves.sum(move => beach.minutes_for(move))
+  }
+
+  move = moves.first() else return start.outcome() is :saved and start.minute == finish
+  any next: Beach {
+    is_step_back(start, move, next) and is_way_back(next, moves[1..], finish)
+  }
+}
+
+// A way back may begin with these moves, and they leave the beach as `end`.
+pub spec fn leads_to(start: Beach, moves: [Move], end: Beach) -> Bool {
+  move = moves.last() else return start == end
+  any before: Beach {
+    leads_to(start, moves[..moves.size - 1], before) and is_step_back(before, move, end)
+  }
+}
+
+pub proof fn ways_join(start: Beach, moves: [Move], end: Beach, rest: [Move], finish: Int) {
+  require leads_to(start, moves, end), is_way_back(end, rest, finish)
+  claim is_way_back(start, moves + rest, finish)
+  decreases moves.size
+
+  if moves.last() is some(move) {
+    spec earlier = moves[..moves.size - 1]
+    prove every before: Beach {
+      if leads_to(start, earlier, before) and is_step_back(before, move, end) {
+        is_way_back(start, moves + rest, finish)
+      }
+    } by {
+      ways_join(start, earlier, before, [move] + rest, finish)
+    }
+  }
+}
+
+pub proof fn way_back_saves(start: Beach, moves: [Move], finish: Int) {
+  require is_way_back(start, moves, finish)
+  claim saves(start, moves)
+  decreases moves.size
+
+  if moves.size > 0 {
+    prove every next: Beach {
+      if is_step_back(start, moves[0], next) and is_way_back(next, moves[1..], finish) {
+        saves(start, moves)
+      }
+    } by {
+      way_back_saves(next, moves[1..], finish)
+    }
+  }
+}
