@@ -4,7 +4,8 @@
 // save the beach is a best way.
 import ./beach { Beach, Tide, minutes_for, saves }
 import ./moorings { Move }
-import ./tangle { Crossing, Gap, Row, after_tug }
+import ./outlook { Outlook, Sweep, outlook_of }
+import ./tangle { Crossing, Row, after_tug }
 import ./way_law { is_way_back, leads_to, left_to_undo, undone_at }
 
 // The moves that take time. Among ways that are equally quick, he prefers them in this order.
@@ -21,7 +22,9 @@ const timed_moves: [Move] = [
 
 // The start of a way back, and the beach that it has reached. `to_undo` has the crossings that
 // haven't been walked back, and `tugged` is what the first tug of a pull would leave.
-data Trail { moves: List<Move>, beach: Beach, to_undo: List<Crossing>, tugged: List<Crossing> }
+type Trail { moves: List<Move>, beach: Beach, to_undo: List<Crossing>, tugged: List<Crossing> }
+  claim @to_undo == left_to_undo(@beach.moorings.crossings)
+  claim @tugged == after_tug(@beach.moorings.crossings)
 
 // All that decides how a trail can go on, apart from the time. It leaves out the order in which
 // crossings were undone, which is what keeps the search small. A pull can free or shift crossings
@@ -30,7 +33,7 @@ data Position {
   to_undo: List<Crossing>,
   tugged: List<Crossing>,
   can_pull: Bool,
-  lowest_crossed: Gap?,
+  crossed_rows: Int,
   is_coiled: List<Bool>,
   fisher: Row,
 }
@@ -42,6 +45,12 @@ type Water = as_timed | at_his_heels
 pub fn best_way(start: Beach) -> List<Move>? {
   claim if result is some(way) {
     saves(start, way) and is_way_back(start, way, finish_of(start, way))
+  }
+
+  claim every other: [Move], finish: Int {
+    if is_way_back(start, other, finish) { result is some(way) and finish_of(start, way) <= finish }
+  } by {
+    outlook.way_back_finishes(start, other, finish)
   }
 
   claim terminates
@@ -74,27 +83,51 @@ fn first_to_finish(start: Beach, water: Water) -> Trail? {
     done.is_from(start, water) and done.beach.outcome() is :saved
   }
 
-  var trails: List<Trail> = [Trail.new(start)], reached = Set<Position>()
-  for _ in start.minute..=max(start.minute, start.tide.floods_at[0]) {
-    invariant every trail in trails { trail.is_from(start, water) }
+  claim every finish: Int, steps: Int {
+    if water is :as_timed and outlook_of(start).finishes(start.minute, start.tide, finish, steps) {
+      result is some(done) and done.beach.minute <= finish
+    }
+  }
 
-    if trails.first_where(trail => trail.beach.outcome() is :saved) is some(done) { return done }
-    var later = List<Trail>()
-    for trail in trails {
-      for move in timed_moves {
-        if trail.after(move, water) is some(next) { later.push(next) }
+  var trails: List<Trail> = [Trail.new(start)], reached = Set<Position>()
+  spec var sweep = Sweep {
+    open: [outlook_of(start)],
+    seen: [],
+    minute: start.minute,
+    tide: start.tide,
+  }
+
+  spec last_minute = max(start.minute, start.tide.floods_at[0])
+  while not trails.is_empty() {
+    invariant every trail in trails {
+      trail.is_from(start, water) and trail.beach.minute == sweep.minute <= last_minute
+    }
+
+    invariant sweep.open == outlooks_of(trails) and sweep.seen == outlooks_in(reached)
+    invariant sweep.tide == start.tide
+    invariant if water is :as_timed { sweep.is_thorough() }
+    invariant every finish: Int, steps: Int {
+      if water is :as_timed
+          and outlook_of(start).finishes(start.minute, start.tide, finish, steps) {
+        sweep.finishes(finish, steps)
       }
     }
 
-    prove every trail in later { trail.is_from(start, water) }
+    decreases last_minute + 1 - sweep.minute
 
-    // A tie between spring tides goes to the one whose lowest row floods soonest, then the next up.
-    if water is :at_his_heels {
-      later.sort_by(trail => trail.beach.tide.floods_at.reversed())
+    if trails.first_where(trail => trail.beach.outcome() is :saved) is some(done) { return done }
+    later = a_minute_on(trails, water)
+    trails = first_arrivals(later, edit reached)
+
+    spec next = Sweep {
+      open: outlooks_of(trails),
+      seen: outlooks_in(reached),
+      minute: sweep.minute + 1,
+      tide: start.tide,
     }
 
-    prove every trail in later { trail.is_from(start, water) }
-    trails = first_arrivals(later, edit reached)
+    proof if water is :as_timed { outlook.stays_thorough(sweep, next) }
+    spec sweep = next
   }
 
   none
@@ -102,18 +135,66 @@ fn first_to_finish(start: Beach, water: Water) -> Trail? {
 
 spec fn Trail.is_from(self, start: Beach, water: Water) -> Bool {
   @beach.tide.is_no_later_than(start.tide)
-    and @to_undo == left_to_undo(@beach.moorings.crossings)
-    and @tugged == after_tug(@beach.moorings.crossings)
-    and if water is :as_timed { leads_to(start, @moves, @beach) }
+    and if water is :as_timed {
+      @beach.tide == start.tide and leads_to(start, @moves, @beach)
+    }
+}
+
+spec fn Trail.goes_on_as(self, next: Trail, water: Water) -> Bool {
+  next.beach.minute == @beach.minute + 1 <= @beach.tide.floods_at[0] and every start: Beach {
+    if @is_from(start, water) { next.is_from(start, water) }
+  }
+}
+
+// If a way back could make this move next, one of the later trails has made it.
+spec fn Trail.is_continued(self, move: Move, later: [Trail]) -> Bool {
+  next = outlook_of(@beach).after(move, @beach.minute, @beach.tide) else return true
+  @beach.outcome() is :saved or any trail in later { outlook_of(trail.beach) == next }
+}
+
+fn a_minute_on(trails: [Trail], water: Water) -> List<Trail> {
+  claim every next in result {
+    any trail in trails { trail.goes_on_as(next, water) }
+  }
+
+  claim if water is :as_timed {
+    every trail in trails {
+      every move: Move { trail.is_continued(move, result) }
+    }
+  }
+
+  var later = List<Trail>()
+  for at, trail in trails {
+    invariant if water is :as_timed {
+      every done in trails[..at] {
+        every move: Move { done.is_continued(move, later) }
+      }
+    }
+
+    later.append(trail.continuations(water))
+  }
+
+  // A tie between spring tides goes to the one whose lowest row floods soonest, then the next up.
+  if water is :at_his_heels {
+    later.sort_by(trail => trail.beach.tide.floods_at.reversed())
+  }
+
+  later
 }
 
 // A trail that comes to a position after another can't do better from there. The water may step it
 // up a row for free, but the earlier one has a minute in hand to walk.
 fn first_arrivals(take trails: List<Trail>, edit reached: Set<Position>) -> List<Trail> {
   claim every trail in result { (old trails).has(trail) }
+  claim outlooks_in(reached) == outlooks_in(old reached) + outlooks_of(result)
+  claim every trail in old trails { outlooks_in(reached).has(outlook_of(trail.beach)) }
 
   var first = List<Trail>()
-  for trail in take trails {
+  for at, trail in take trails {
+    invariant every done in (old trails)[..at] {
+      any position in reached.keys() { position.outlook() == outlook_of(done.beach) }
+    }
+
     if reached.put(trail.position()) { first.push(trail) }
   }
 
@@ -155,10 +236,31 @@ fn undone_by(to_undo: [Crossing], added: Crossing) -> Int? {
   if to_undo[at].gap == added.gap and to_undo[at].top != added.top { at } else { none }
 }
 
+fn Trail.continuations(self, water: Water) -> List<Trail> {
+  claim every next in result { @goes_on_as(next, water) }
+  claim if water is :as_timed {
+    every move: Move { @is_continued(move, result) }
+  }
+
+  var found = List<Trail>()
+  for at, move in timed_moves {
+    invariant if water is :as_timed {
+      every tried in timed_moves[..at] { @is_continued(tried, found) }
+    }
+
+    if @after(move, water) is some(next) { found.push(next) }
+  }
+
+  prove every move: Move { move is :pick_up | :put_down or timed_moves.has(move) }
+  found
+}
+
 // Returns none if the game refuses the move, a way back wouldn't make it, or it loses a boat.
 fn Trail.after(self, move: Move, water: Water) -> Trail? {
-  claim every start: Beach {
-    if result is some(next) and @is_from(start, water) { next.is_from(start, water) }
+  proved require minutes_for(move) > 0
+  claim if result is some(next) { @goes_on_as(next, water) }
+  claim if water is :as_timed {
+    @is_continued(move, if result is some(next) { [next] } else { [] })
   }
 
   ropes = @beach.moorings
@@ -166,14 +268,16 @@ fn Trail.after(self, move: Move, water: Water) -> Trail? {
   if move is :coil and water is :at_his_heels { next.beach.hasten_flood(ropes.fisher) }
   if move is :cross(_, _) and not ropes.is_carrying { next = try next.extended(:pick_up) }
   if move is :walk(_) and ropes.is_carrying { next = try next.extended(:put_down) }
+  spec ready = next.beach
   next = try next.extended(move)
+  proof outlook.outlook_follows(ready, move, next.beach)
   if next.beach.outcome() is :adrift(_) { none } else { next }
 }
 
 // Returns none if the game refuses the move, or a way back wouldn't make it.
 fn Trail.extended(take self, move: Move) -> Trail? {
-  claim every start: Beach, water: Water {
-    if result is some(next) and (old self).is_from(start, water) { next.is_from(start, water) }
+  claim if result is some(next) {
+    way_law.is_step_back(old @beach, move, next.beach) and next.moves == old @moves + [move]
   }
 
   if move is :coil and @beach.moorings.is_coiled[@beach.moorings.fisher + 1..].has(false) {
@@ -195,13 +299,32 @@ fn Trail.extended(take self, move: Move) -> Trail? {
 }
 
 fn Trail.position(self) -> Position {
+  claim result.outlook() == outlook_of(@beach)
+
   ropes = @beach.moorings
   Position {
     to_undo: @to_undo,
     tugged: @tugged,
     can_pull: @tugged.size < ropes.crossings.size,
-    lowest_crossed: ropes.crossings.map(crossing => crossing.gap).max(),
+    crossed_rows: ropes.crossings.map(crossing => crossing.gap + 2).max() else 0,
     is_coiled: ropes.is_coiled,
     fisher: ropes.fisher,
   }
+}
+
+spec fn Position.outlook(self) -> Outlook {
+  Outlook {
+    to_undo: @to_undo,
+    tugged: @tugged,
+    can_pull: @can_pull,
+    crossed_rows: @crossed_rows,
+    is_coiled: @is_coiled,
+    fisher: @fisher,
+  }
+}
+
+spec fn outlooks_of(trails: [Trail]) -> [Outlook] { trails.map(trail => outlook_of(trail.beach)) }
+
+spec fn outlooks_in(reached: Set<Position>) -> [Outlook] {
+  reached.keys().map(position => position.outlook())
 }
