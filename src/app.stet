@@ -2,6 +2,7 @@
 import ./beach { Beach, TideKind, follows, saves }
 import ./hint { Hint, hint_for }
 import ./moorings { Move, Refusal }
+import ./outlook
 import ./storm { Level, Puzzle, Seed }
 import ./tangle { Heading, Pass, Row }
 
@@ -202,6 +203,49 @@ pub fn moves_can_be_taken_back(start: App, first: Move, later: [Move]) -> Bool {
   }
 
   app.beach == start.beach and app.past == start.past
+}
+
+// Wherever the player is, doing what each hint says saves every boat, and only the first hint can
+// say to take back.
+pub fn following_hints_saves(start: App) -> Bool {
+  claim result
+  claim terminates
+
+  var app = copy start
+  app.ask_for_hint()
+  if app.hint is :take_back(minutes) {
+    for taken in 0..minutes {
+      invariant app.past + [app.beach]
+        == (start.past + [start.beach])[..start.past.size + 1 - taken]
+
+      app.take_back()
+    }
+
+    app.ask_for_hint()
+  }
+
+  while app.hint is :next(move) {
+    invariant app.hint is some(:next(_) | :nothing_left)
+    decreases max(app.beach.tide.floods_at[0] - app.beach.minute, 0)
+
+    make_hinted_move(edit app, move)
+    app.ask_for_hint()
+  }
+
+  app.hint is :nothing_left and app.beach.outcome() is :saved
+}
+
+// The player picks up or puts down an end first, if the move needs it.
+fn make_hinted_move(edit app: App, move: Move) {
+  proved require outlook.can_finish_after(app.beach, move), app.beach.outcome() is not :saved
+  claim outlook.can_finish(app.beach) and app.beach.tide == (old app).beach.tide
+  claim app.beach.minute == (old app).beach.minute + 1 <= app.beach.tide.floods_at[0]
+
+  if move is :cross(_, _) { app.play(:pick_up) }
+  if move is :walk(_) { app.play(:put_down) }
+  prove outlook.outlook_of(app.beach) == outlook.outlook_of((old app).beach)
+  proof outlook.keeps_a_way(app.beach, move)
+  app.play(move)
 }
 
 pub fn App.restart(edit self) {

@@ -1,14 +1,37 @@
 // What the old fisher says when he's asked about the player's own position.
 import ./beach { Beach, minutes_for }
 import ./moorings { Move }
+import ./outlook { can_finish, can_finish_after }
 import ./way_back { best_way }
+import ./way_law { has_way_back, is_best_way }
 
 // The move is one that takes time, and `take_back` counts minutes.
 pub type Hint = next(Move) | take_back(Size) | nothing_left
 
 // `past` has the beach that taking back would give at each earlier minute.
 pub fn hint_for(now: Beach, past: [Beach]) -> Hint {
+  // He never says to take back while a way back is left, nor further than it takes to have one.
+  claim (result is :take_back(_)) == not has_way_back(now)
+  claim if result is :take_back(minutes) {
+    1 <= minutes <= past.size
+      and has_way_back(past[past.size - minutes])
+      and every later in past.size - minutes + 1..past.size { not has_way_back(past[later]) }
+  }
+
+  claim (result is :nothing_left) == (now.outcome() is :saved)
+  claim if result is :next(named) {
+    any way: [Move] {
+      is_best_way(now, way) and way.first_where(move => minutes_for(move) > 0) == named
+    }
+  }
+
+  // These two carry the proof that following the hints saves the beach.
+  claim if result is :next(named) { can_finish_after(now, named) }
+  claim if can_finish(now) { result is not :take_back(_) }
+
+  proof if now.outcome() is :saved { prove way_law.is_way_back(now, [], now.minute) }
   if best_way(now) is some(way) {
+    proof outlook.first_move_finishes(now, way, now.minute + way.sum(move => minutes_for(move)))
     move = way.first_where(move => minutes_for(move) > 0) else return :nothing_left
     return :next(move)
   }

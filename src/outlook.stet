@@ -2,7 +2,7 @@
 //
 // An outlook is the part of a beach that a way back depends on. Every way back is a way through the
 // outlooks, and of two fishers with the same outlook, the earlier can do all that the later can.
-import ./beach { Beach, Tide }
+import ./beach { Beach, Tide, follows }
 import ./moorings { Move }
 import ./tangle { Crossing, Gap, after_pull, after_tug, after_tug_with, max_lines }
 import ./way_law { is_step_back, is_way_back, left_to_undo, undone_at }
@@ -130,7 +130,66 @@ pub proof fn outlook_follows(before: Beach, move: Move, after: Beach) {
   }
 }
 
-pub proof fn way_back_finishes(start: Beach, moves: [Move], finish: Int) {
+pub spec fn can_finish(start: Beach) -> Bool {
+  any finish: Int, steps: Int {
+    outlook_of(start).finishes(start.minute, start.tide, finish, steps)
+  }
+}
+
+// A way back can make this move next, whatever the fisher has to pick up or put down first.
+pub spec fn can_finish_after(start: Beach, move: Move) -> Bool {
+  outlook_of(start).after(move, start.minute, start.tide) is some(next)
+    and any finish: Int, steps: Int { next.finishes(start.minute + 1, start.tide, finish, steps) }
+}
+
+pub proof fn ways_back_finish(start: Beach) {
+  claim every moves: [Move], finish: Int {
+    if is_way_back(start, moves, finish) {
+      outlook_of(start).finishes(start.minute, start.tide, finish, 2 * moves.size)
+    }
+  } by {
+    way_back_finishes(start, moves, finish)
+  }
+}
+
+pub proof fn first_move_finishes(start: Beach, moves: [Move], finish: Int) {
+  require is_way_back(start, moves, finish), moves.size <= 1 << 56
+  claim if moves.first_where(move => beach.minutes_for(move) > 0) is some(move) {
+    can_finish_after(start, move) and start.outcome() is :unfinished
+  } else {
+    start.outcome() is :saved
+  }
+
+  decreases moves.size
+
+  if moves.size > 0 {
+    prove every next: Beach {
+      if is_step_back(start, moves[0], next) and is_way_back(next, moves[1..], finish) {
+        moves.first_where(move => beach.minutes_for(move) > 0) is some(move)
+          and can_finish_after(start, move)
+      }
+    } by {
+      outlook_follows(start, moves[0], next)
+      way_back_finishes(next, moves[1..], finish)
+      first_move_finishes(next, moves[1..], finish)
+    }
+  }
+}
+
+pub proof fn keeps_a_way(before: Beach, move: Move) {
+  require can_finish_after(before, move), before.outcome() is not :saved
+  require if move is :cross(_, _) { before.moorings.is_carrying }
+  require if move is :walk(_) { not before.moorings.is_carrying }
+  claim before.allows(move)
+  claim every after: Beach {
+    if follows(before, move, after) { can_finish(after) }
+  } by {
+    prove is_step_back(before, move, after)
+    outlook_follows(before, move, after)
+  }
+}
+
+proof fn way_back_finishes(start: Beach, moves: [Move], finish: Int) {
   require is_way_back(start, moves, finish)
   claim outlook_of(start).finishes(start.minute, start.tide, finish, 2 * moves.size)
   decreases moves.size

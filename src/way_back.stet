@@ -6,7 +6,7 @@ import ./beach { Beach, Tide, minutes_for, saves }
 import ./moorings { Move }
 import ./outlook { Outlook, Sweep, outlook_of }
 import ./tangle { Crossing, Row, after_tug }
-import ./way_law { is_way_back, leads_to, left_to_undo, undone_at }
+import ./way_law { has_way_back, is_best_way, leads_to, left_to_undo, undone_at }
 
 // The moves that take time. Among ways that are equally quick, he prefers them in this order.
 const timed_moves: [Move] = [
@@ -43,27 +43,17 @@ type Water = as_timed | at_his_heels
 
 // Returns a way back that finishes soonest, or none if there's no way back.
 pub fn best_way(start: Beach) -> List<Move>? {
-  claim if result is some(way) {
-    saves(start, way) and is_way_back(start, way, finish_of(start, way))
-  }
-
-  claim every other: [Move], finish: Int {
-    if is_way_back(start, other, finish) { result is some(way) and finish_of(start, way) <= finish }
-  } by {
-    outlook.way_back_finishes(start, other, finish)
-  }
-
+  claim (result is not none) == has_way_back(start)
+  claim if result is some(way) { is_best_way(start, way) and saves(start, way) }
+  claim if outlook.can_finish(start) { result is not none }
   claim terminates
   claim never panics except ["deep recursion"]
 
+  proof outlook.ways_back_finish(start)
   done = try first_to_finish(start, :as_timed)
   proof way_law.ways_join(start, done.moves, done.beach, [], done.beach.minute)
   proof way_law.way_back_saves(start, done.moves, done.beach.minute)
   done.moves
-}
-
-pub spec fn finish_of(start: Beach, moves: [Move]) -> Int {
-  start.minute + moves.sum(move => minutes_for(move))
 }
 
 // Returns the spring tide for a beach at minute 0, or none if there's no way back.

@@ -43,6 +43,17 @@ pub spec fn is_way_back(start: Beach, moves: [Move], finish: Int) -> Bool {
   }
 }
 
+pub spec fn has_way_back(start: Beach) -> Bool {
+  any moves: [Move], finish: Int { is_way_back(start, moves, finish) }
+}
+
+pub spec fn is_best_way(start: Beach, moves: [Move]) -> Bool {
+  soonest = start.minute + moves.sum(move => beach.minutes_for(move))
+  is_way_back(start, moves, soonest) and every other: [Move], finish: Int {
+    if is_way_back(start, other, finish) { soonest <= finish }
+  }
+}
+
 // A way back may begin with these moves, and they leave the beach as `end`.
 pub spec fn leads_to(start: Beach, moves: [Move], end: Beach) -> Bool {
   move = moves.last() else return start == end
