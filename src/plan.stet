@@ -7,6 +7,7 @@ import ./beach { Beach, follows, minutes_for, saves }
 import ./moorings { Moorings, Move, lines_follow }
 import ./slack { gives_way, is_tight, is_walked_back }
 import ./tangle { Crossing, max_lines }
+import ./way_law { is_step_back, left_to_undo }
 
 // Whether there have to be crossings that were walked back and not yet pulled out. A pull needs
 // some, and a coil needs there to be none.
@@ -131,8 +132,31 @@ pub proof fn winning_plan_saves(start: Beach, moves: [Move]) {
   }
 }
 
+// Each move of a winning plan is one that a way back may make.
+pub proof fn steps_back(before: Beach, moves: [Move], after: Beach) {
+  require is_winning(before, moves), moves.size > 0, follows(before, moves[0], after)
+  claim is_step_back(before, moves[0], after)
+
+  keeps_winning(before, moves)
+  if stage_for(moves) is some(stage) {
+    rest_is_left_to_undo(before.moorings.crossings, walked_back(before.moorings, stage))
+  }
+}
+
+proof fn rest_is_left_to_undo(crossings: [Crossing], count: Int) {
+  require is_walked_back(crossings, count)
+  claim left_to_undo(crossings) == crossings[..crossings.size - 2 * count]
+  decreases crossings.size
+
+  if crossings.last() is some(last) {
+    spec earlier = crossings[..crossings.size - 1]
+    rest_is_left_to_undo(earlier, max(count - 1, 0))
+    if count == 0 { slack.loop_cancels(earlier, last) }
+  }
+}
+
 // The beach accepts a winning plan's first move, and the rest of the plan wins from there.
-proof fn keeps_winning(before: Beach, moves: [Move]) {
+pub proof fn keeps_winning(before: Beach, moves: [Move]) {
   require is_winning(before, moves), moves.size > 0
   claim before.allows(moves[0])
   claim every after: Beach {

@@ -159,7 +159,7 @@ pub proof fn tight_all_along(crossings: [Crossing], at: Int) {
   if at < crossings.size { tight_all_along(crossings[..crossings.size - 1], at) }
 }
 
-proof fn loop_cancels(crossings: [Crossing], added: Crossing) {
+pub proof fn loop_cancels(crossings: [Crossing], added: Crossing) {
   claim if closes_loop(crossings, added) { cancels(crossings, added) }
 
   if crossings.size > 0 { loop_cancels(crossings[..crossings.size - 1], added) }

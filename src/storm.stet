@@ -4,10 +4,11 @@
 import random { Rng }
 import ./beach { Beach, Tide, TideKind, saves }
 import ./moorings { LineCount, Moorings, Move }
-import ./plan { Stage, stage_before, stage_for }
+import ./plan { Stage, is_winning, stage_before, stage_for }
 import ./slack { is_tight }
 import ./tangle { Crossing, Heading, Pass, Row, uses_gap }
 import ./way_back
+import ./way_law { has_way_back, is_best_way, leads_to }
 
 // Each line adds `crossings_per_line`, or fewer near the top, where it has little to cross. The
 // tide leaves `spare_minutes` more than the reversal takes, and `spare_percent` of that time on
@@ -42,6 +43,7 @@ pub fn puzzle(level: Level, seed: Seed) -> Puzzle {
   claim never panics except ["deep recursion"]
 
   claim result.start.moorings.is_coiled == List.filled(level.lines, false)
+  claim is_winning(result.start, result.solution)
   claim is_tight(result.start.moorings.crossings)
   claim is_each_line_caught(result.start.moorings.crossings, level.lines)
   claim tangle.column_count(result.start.moorings.crossings) <= max_columns
@@ -57,18 +59,39 @@ pub fn puzzle(level: Level, seed: Seed) -> Puzzle {
 pub fn Puzzle.on_tide(self, kind: TideKind) -> Puzzle {
   claim result.start.moorings == @start.moorings and result.start.tide.is_no_later_than(@start.tide)
   claim if kind is :ordinary { result.start == @start }
+  claim if has_way_back(@start) { is_best_way(result.start, result.solution) }
   claim terminates
   claim never panics except ["deep recursion"]
 
-  // The storm's reversal is a way back, so these searches always have one to find. Falling back on
-  // it means that the proof that every tangle can be saved doesn't depend on them.
-  tide = match kind {
-    :ordinary => @start.tide
-    :spring => way_back.spring_tide(@start) else return self
+  if kind is :spring and way_back.spring_tide(@start) is some(tide) {
+    start = Beach.new(@start.moorings, tide)
+    if way_back.best_way(start) is some(solution) { return Puzzle { start, solution } }
   }
 
-  start = Beach.new(@start.moorings, tide)
-  Puzzle { start, solution: way_back.best_way(start) else return self }
+  // The storm's reversal is a way back, so none of these searches should come up empty. Falling
+  // back on it keeps every tangle one that can be saved, whatever they do.
+  Puzzle { start: @start, solution: way_back.best_way(@start) else @solution }
+}
+
+// On either tide, every tangle has a way back from minute 0, and its solution is a best way.
+pub fn solution_is_best(level: Level, seed: Seed, kind: TideKind) -> Bool {
+  claim succeeds and result
+
+  made = puzzle(level, seed)
+  var played = copy made.start
+  for at, move in made.solution {
+    invariant is_winning(played, made.solution[at..])
+    invariant leads_to(made.start, made.solution[..at], played)
+
+    spec before = played
+    proof plan.keeps_winning(before, made.solution[at..])
+    played.play(move)
+    proof plan.steps_back(before, made.solution[at..], played)
+  }
+
+  proof way_law.ways_join(made.start, made.solution, played, [], played.minute)
+  best = made.on_tide(kind)
+  way_back.best_way(best.start) == best.solution
 }
 
 // There's a crossing between each of the top `lines` rows and the next, so none can be coiled.
