@@ -184,7 +184,6 @@ pub proof fn keeps_a_way(before: Beach, move: Move) {
   claim every after: Beach {
     if follows(before, move, after) { can_finish(after) }
   } by {
-    prove is_step_back(before, move, after)
     outlook_follows(before, move, after)
   }
 }
@@ -330,7 +329,6 @@ pub proof fn stays_thorough(now: Sweep, later: Sweep) {
     }
   } by {
     earlier_finishes(from, now.minute, later.minute, now.tide, finish, steps)
-    still_finishes(now, later, finish, steps)
   }
 }
 

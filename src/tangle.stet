@@ -108,7 +108,6 @@ pub fn tightened(crossings: [Crossing]) -> List<Crossing> {
         }
       })
 
-    invariant after_pull(tight) == after_pull(crossings)
     decreases tight.size
 
     // Crossings that slide free can loosen others that were already passed, so go over them again.

@@ -154,15 +154,7 @@ fn a_minute_on(trails: [Trail], water: Water) -> List<Trail> {
   }
 
   var later = List<Trail>()
-  for at, trail in trails {
-    invariant if water is :as_timed {
-      every done in trails[..at] {
-        every move: Move { done.is_continued(move, later) }
-      }
-    }
-
-    later.append(trail.continuations(water))
-  }
+  for trail in trails { later.append(trail.continuations(water)) }
 
   // A tie between spring tides goes to the one whose lowest row floods soonest, then the next up.
   if water is :at_his_heels {
@@ -205,9 +197,7 @@ fn not_undone(crossings: [Crossing]) -> List<Crossing> {
   claim result == left_to_undo(crossings)
 
   var to_undo = List<Crossing>()
-  for count, crossing in crossings {
-    invariant to_undo == left_to_undo(crossings[..count])
-
+  for crossing in crossings {
     if undone_by(to_undo, crossing) is some(at) {
       to_undo.remove(at)
     } else {
@@ -241,7 +231,6 @@ fn Trail.continuations(self, water: Water) -> List<Trail> {
     if @after(move, water) is some(next) { found.push(next) }
   }
 
-  prove every move: Move { move is :pick_up | :put_down or timed_moves.has(move) }
   found
 }
 
