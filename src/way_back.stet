@@ -1,4 +1,4 @@
-// The old fisher's search for his best way. NOTES.md says what a way back is.
+// The old fisher's search for his best way. NOTES.md and way_law say what a way back is.
 //
 // It plays every way back at once on copies of the real beach, a minute at a time, so the first to
 // save the beach is a best way.
@@ -68,6 +68,7 @@ pub fn spring_tide(start: Beach) -> Tide? {
   first_to_finish(start, :at_his_heels)?.beach.tide
 }
 
+// Returns the trail that saves the beach soonest, or none if the tide ends them all.
 fn first_to_finish(start: Beach, water: Water) -> Trail? {
   claim if result is some(done) {
     done.is_from(start, water) and done.beach.outcome() is :saved
@@ -80,6 +81,8 @@ fn first_to_finish(start: Beach, water: Water) -> Trail? {
   }
 
   var trails: List<Trail> = [Trail.new(start)], reached = Set<Position>()
+
+  // The proof follows the search in outlooks, to show that no way to finish is ever dropped.
   spec var sweep = Sweep {
     open: [outlook_of(start)],
     seen: [],
