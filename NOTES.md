@@ -1,19 +1,21 @@
 # Notes
 
 ## Open questions
-- **Does picking up or putting down an end count as "my next move", which clears a hint?** Here it does, since the ticket says "that takes time" where it means only those moves. Asking again brings the same hint back. The alternative is to keep it until the clock moves, so that "carry this line…" is still there once the end is in hand.
+- **What should the middling tide be where halfway leaves no way back?** That's about 1 tangle in 11 on beach 8, and 1 in 100 on beaches 6 and 7. The spring tide counts on the free step out of each row as it floods, and a row that floods a minute later takes that step away. Rule 5 says that every tangle can be saved, so on just those tangles the water waits, as given below. For example, halfway on beach 8 of seed 4 is 54, 52, 48, 40, 33, 22, 11, and the game has 41 for the 40. The alternative is to flood a row a little sooner than halfway, which gives the step back.
 
 ## Rules that must always hold
 1. When I step over a line, mine lies on top, and when I duck under, it lies beneath. The screen shows it that way.
 2. Pulling tight removes only crossings that real rope could slide out of. It never passes one line through another, or moves an end.
 3. If I walk a line back the way it came and pull, that crossing goes. So does every loose loop that I can see, where two lines cross twice running with the same one on top and nothing crossing either in between. A line that only lies on top of the others, or only beneath, pulls clear once its end is back in its boat's row, unless lines from either side of that row cross each other.
 4. I can coil a line when it has no crossings left, and never before.
-5. Every tangle is made by moves that I could make, and reversing them saves every boat before the tide. The old fisher's best way, run backward, counts as those moves. So every tangle can be saved on both tides, and the replay shows it.
+5. Every tangle is made by moves that I could make, and reversing them saves every boat before the tide. The old fisher's best way, run backward, counts as those moves. So every tangle can be saved on all three tides, and the replay shows it.
 6. The tide climbs row by row, and takes a boat only when the time shown for its row has run out. A move that's refused costs me nothing.
 7. Taking back gives me exactly the beach that I had before my last move that took time.
 8. Watching the old fisher, or asking him for a hint, leaves my own work as it was.
 9. Wherever I am, if I do what each hint says, I save every boat, and after the first hint he never tells me to take back.
 10. He never tells me to take back while a way back is left.
+11. A seed has the same tangles on all three tides. Its ordinary and spring tides stay as they were before there was a middling one.
+12. On the middling tide, no row floods sooner than on the spring tide, or later than on the ordinary one.
 
 ## Other rules
 ### Decided by the owner
@@ -29,10 +31,12 @@
 - A crossing is left to undo until it's been walked back or pulled out, and that includes the player's mistakes. His pulls are the game's own, so where one frees more than was undone, he counts on that.
 - The replay plays his best way from minute 0 on the tide in play, and the verdict compares the player's time with it.
 - Of all the tides that climb row by row, flood no row later than the ordinary tide, and leave a way back from minute 0, the spring tide is the one whose top row floods soonest. On a tie, it's the one whose lowest row floods soonest, then the next up, and so on.
-- A seed has the same tangles on both tides. Switching tides starts the tangle afresh, and r, n and Enter keep the tide.
+- On the middling tide, each row floods halfway between its ordinary and spring minutes, rounded down. If that leaves no way back, the rows are settled from the lowest up. Each gets the first minute from halfway on that leaves one, with the rows above it still on the ordinary tide.
+- t goes from ordinary to middling to spring, and back to ordinary. It starts the tangle afresh, and r, n and Enter keep the tide.
+- Saving a beach offers t for the next harder tide, if there is one.
 - A hint names the next move of a best way that takes time. If there's no way back, it gives the fewest minutes to take back to have one. On a saved beach it says that there's nothing left to do.
-- A hint takes the place of the prompt until the next move, taking back or fresh start. Turning with an end in hand, a move that's refused, the help and the replay don't clear it.
-- On a spring tide, the title says so in place of the game's name.
+- A hint takes the place of the prompt until the next move that takes time, taking back or fresh start. Picking up, putting down, turning with an end in hand, a move that's refused, the help and the replay don't clear it.
+- On a middling or spring tide, the title says so in place of the game's name.
 
 ### The rest
 - A pull that would remove nothing is refused, so it costs no time.
