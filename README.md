@@ -36,7 +36,7 @@ Time passes only when you move, and each row shows how much it has left. On late
 ## The old fisher and the spring tide
 The old fisher coils the lines from the lowest up, and crosses only to undo a crossing that has none left to undo further out on its rows. Saving the beach like that is a *way back*, and his *best way* is one that finishes soonest. The replay plays it from minute 0, and your time is compared with it.
 
-Press h and he looks at your own position, mistakes and all. He names the next move of a best way from there, and leaves the picking up and putting down to you. If he sees no way, he gives the fewest minutes to take back. A hint takes no time, and shows until your next move, taking back or fresh start.
+Press h and he looks at your own position, mistakes and all. He names the next move of a best way from there, and leaves the picking up and putting down to you. If he sees no way, he gives the fewest minutes to take back. A hint takes no time, and shows until your next move that takes time, taking back or fresh start.
 
 Every tangle also has a spring tide, which leaves him no time to waste: each row floods in the minute that he coils its line. Press t to switch tides. r, n and Enter keep the one that you're on.
 

@@ -32,8 +32,8 @@ pub type App {
   claim every minute, earlier in @past {
     earlier.minute == minute and earlier.tide == @beach.tide and earlier.outcome() is :unfinished
   }
-  // A hint is never left over from another position.
-  claim if @hint is some(shown) { shown == hint_for(@beach, @past) }
+  // A hint that's showing is right for the position as it is now.
+  claim if @hint is some(shown) { shown.is_right_for(@beach, @past) }
   // What's left of the solution wins the replay's beach.
   claim if @replay is some(replay) {
     replay.moves_made <= @puzzle.solution.size
@@ -143,7 +143,7 @@ pub fn App.pick_up_or_put_down(edit self) {
 pub fn App.play(edit self, move: Move) {
   claim is_played(old self, move, self)
   claim (@news is some(:refused(_))) == not (old @beach).allows(move)
-  claim @hint == if (old @beach).allows(move) { none } else { old @hint }
+  claim @hint == if @beach.minute > (old @beach).minute { none } else { old @hint }
   claim never panics except ["deep recursion"]
 
   before = copy @beach
@@ -152,14 +152,16 @@ pub fn App.play(edit self, move: Move) {
     return
   }
 
-  @hint = none
   @news = match move {
     :pull => :slid_free(before.moorings.crossings.size - @beach.moorings.crossings.size)
     :coil => :coiled(before.moorings.fisher)
     :walk(_) | :cross(_, _) | :pick_up | :put_down => none
   }
 
-  if @beach.minute > before.minute { @past.push(before) }
+  if @beach.minute > before.minute {
+    @past.push(before)
+    @hint = none
+  }
 }
 
 // Turns the clock back by one minute.

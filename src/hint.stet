@@ -9,21 +9,23 @@ import ./way_law { has_way_back, is_best_way }
 pub type Hint = next(Move) | take_back(Size) | nothing_left
 
 // `past` has the beach that taking back would give at each earlier minute.
-pub fn hint_for(now: Beach, past: [Beach]) -> Hint {
+pub spec fn Hint.is_right_for(self, now: Beach, past: [Beach]) -> Bool {
   // He never says to take back while a way back is left, nor further than it takes to have one.
-  claim (result is :take_back(_)) == not has_way_back(now)
-  claim if result is :take_back(minutes) {
-    1 <= minutes <= past.size
-      and has_way_back(past[past.size - minutes])
-      and every later in past.size - minutes + 1..past.size { not has_way_back(past[later]) }
-  }
-
-  claim (result is :nothing_left) == (now.outcome() is :saved)
-  claim if result is :next(named) {
-    any way: [Move] {
-      is_best_way(now, way) and way.first_where(move => minutes_for(move) > 0) == named
+  (self is :take_back(_)) == not has_way_back(now)
+    and (self is :nothing_left) == (now.outcome() is :saved)
+    and match self {
+      :take_back(minutes) => 1 <= minutes <= past.size
+        and has_way_back(past[past.size - minutes])
+        and every later in past.size - minutes + 1..past.size { not has_way_back(past[later]) }
+      :next(named) => any way: [Move] {
+        is_best_way(now, way) and way.first_where(move => minutes_for(move) > 0) == named
+      }
+      :nothing_left => true
     }
-  }
+}
+
+pub fn hint_for(now: Beach, past: [Beach]) -> Hint {
+  claim result.is_right_for(now, past)
 
   // These two carry the proof that following the hints saves the beach.
   claim if result is :next(named) { can_finish_after(now, named) }

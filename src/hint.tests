@@ -87,3 +87,15 @@ test "following the hints from minute 0 takes as long as the replay" {
   follow_hints(edit app)
   expect app.beach.minute == app.puzzle.solution.sum(move => minutes_for(move))
 }
+
+test "a hint that outlasts picking up or putting down is the one that he'd give afresh" (
+  level: Level,
+  seed: Seed,
+  tide: TideKind,
+) {
+  var app = wandered(level, seed, tide)
+  given = ask(edit app)
+  app.pick_up_or_put_down()
+  expect app.hint == given
+  expect ask(edit app) == given
+}

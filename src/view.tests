@@ -327,14 +327,25 @@ test "with a boat adrift, he gives the fewest minutes to take back" {
   expect app.beach.minute == 9 and follow_hints(edit app).contains("in 20 minutes")
 }
 
-test "a hint stays until the next move, taking back or fresh start" {
+test "a hint to carry a line is still there once its end is in hand" {
+  var app = App.new(:breeze, 1)
+  for key in ["h", " ", " ", " "] {
+    expect prompt_after(edit app, key)
+      == "The old fisher says: carry Puffin's line down, under Petrel's."
+  }
+
+  screen = type_into(edit app, "u")
+  expect screen.contains("minute 1") and not screen.contains("old fisher")
+}
+
+test "a hint stays until the next move that takes time, taking back or fresh start" {
   var app = App.new(:squall, 1)
   hint = prompt_after(edit app, " oh")
   expect hint.starts_with("The old fisher")
 
-  // These ask again, turn, try a move that's refused, and visit the help and the replay.
-  expect prompt_after(edit app, each("h", "k", "c", "\r", "??", "ss")) == hint
-  expect not prompt_after(edit app, each(" ", "o", "z", "r", "n", "t")).contains("old fisher")
+  // These ask again, put down, pick up, turn, are refused, and visit the help and the replay.
+  expect prompt_after(edit app, each("h", "  ", "k", "c", "\r", "??", "ss")) == hint
+  expect not prompt_after(edit app, each(" k", "o", "z", "r", "n", "t")).contains("old fisher")
 }
 
 test "h does nothing during the replay" {
