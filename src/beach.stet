@@ -19,6 +19,31 @@ pub spec fn Tide.is_no_later_than(self, other: Tide) -> Bool {
     and every row, minute in @floods_at { minute <= other.floods_at[row] }
 }
 
+// Each row floods halfway between its minutes on the two tides, rounded down.
+pub fn Tide.halfway_to(self, other: Tide) -> Tide {
+  require other.floods_at.size == @floods_at.size
+  claim result.is_halfway_between(self, other)
+
+  Tide.new(List.filled_by(@floods_at.size, row => (@floods_at[row] + other.floods_at[row]) / 2))
+}
+
+// Returns none if the row would flood before the water has climbed to it.
+pub fn Tide.with_sooner_flood(self, row: Row, minute: Size) -> Tide? {
+  require row < @floods_at.size, 0 < minute <= @floods_at[row]
+
+  if @floods_at.get(row + 1) is some(below) and minute <= below { return none }
+  var floods_at = @floods_at
+  floods_at[row] = minute
+  Tide.new(floods_at)
+}
+
+pub spec fn Tide.is_halfway_between(self, one: Tide, other: Tide) -> Bool {
+  @floods_at.size == one.floods_at.size == other.floods_at.size
+    and every row, minute in @floods_at {
+      one.floods_at[row] + other.floods_at[row] - 2 * minute is 0 | 1
+    }
+}
+
 // A spring tide leaves no time to waste.
 pub type TideKind = ordinary | spring
 

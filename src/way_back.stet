@@ -68,6 +68,35 @@ pub fn spring_tide(start: Beach) -> Tide? {
   first_to_finish(start, :at_his_heels)?.beach.tide
 }
 
+// Returns the middling tide for a beach at minute 0 of its ordinary one.
+//
+// Halfway doesn't always leave a way back. The spring tide counts on the free step out of each row
+// as it floods, and a row that floods a little later takes that step away. Then the water waits.
+pub fn middling_tide(start: Beach, spring: Tide) -> Tide {
+  require spring.floods_at.size == start.moorings.rows()
+
+  halfway = spring.halfway_to(start.tide)
+  if leaves_a_way(start, halfway) { return halfway }
+
+  // A row is only brought forward if that leaves a way back, so there's one at every step.
+  var tide = start.tide
+  for row in reverse 0..start.moorings.rows() {
+    for minute in halfway.floods_at[row]..tide.floods_at[row] {
+      sooner = tide.with_sooner_flood(Row(row), minute) else continue
+      if leaves_a_way(start, sooner) {
+        tide = sooner
+        break
+      }
+    }
+  }
+
+  tide
+}
+
+fn leaves_a_way(start: Beach, tide: Tide) -> Bool {
+  best_way(Beach.new(start.moorings, tide)) is not none
+}
+
 // Returns the trail that saves the beach soonest, or none if the tide ends them all.
 fn first_to_finish(start: Beach, water: Water) -> Trail? {
   claim if result is some(done) {

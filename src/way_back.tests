@@ -2,7 +2,7 @@ import random
 import ./moorings { Moorings }
 import ./storm { Level, Seed }
 import ./tangle { Heading, Pass }
-import ./way_model { finish_by, first_tide_with_a_way, soonest_finish }
+import ./way_model { finish_by, first_tide_with_a_way, middling_floods_for, soonest_finish }
 
 // Expects a way back just if the model has one, and one that's as quick.
 fn check_against_model(start: Beach) {
@@ -139,4 +139,52 @@ test "on a spring tide, the best way coils each line in its row's last minute" (
   }
 
   expect finish_by(made.start, made.solution) == made.start.tide.floods_at[0]
+}
+
+fn middling_floods(level: Level, seed: Seed) -> List<Size> {
+  made = storm.puzzle(level, seed)
+  middling_tide(made.start, made.on_tide(:spring).start.tide).floods_at
+}
+
+test middling_floods {
+  :breeze, 1           => [16, 13]
+  :squall, 1           => [16, 14, 8]
+  :near_gale, 1        => [19, 17, 12, 7]
+  :violent, 4294967295 => [42, 41, 38, 32, 24, 15, 8]
+  :hurricane, 2        => [54, 52, 49, 42, 32, 21, 13]
+}
+
+test "the water waits where halfway would leave no way back" {
+  made = storm.puzzle(:hurricane, 4)
+  halfway = made.start.tide.halfway_to(made.on_tide(:spring).start.tide)
+  expect halfway.floods_at == [54, 52, 48, 40, 33, 22, 11] and not leaves_a_way(made.start, halfway)
+  expect middling_floods(:hurricane, 4) == [54, 52, 48, 41, 33, 22, 11]
+}
+
+test "a row that waits can hold up the rows above it" {
+  // Halfway is 54, 52, 48, 42, 31, 20, 9.
+  expect middling_floods(:hurricane, 109) == [55, 54, 50, 42, 31, 20, 9]
+}
+
+test "the model waits for the same minutes" {
+  made = storm.puzzle(:storm, 35)
+  spring = made.on_tide(:spring).start.tide
+  floods_at = middling_floods(:storm, 35)
+  expect floods_at != spring.halfway_to(made.start.tide).floods_at
+  expect floods_at == middling_floods_for(made.start, spring.floods_at)
+}
+
+test "the middling tide agrees with the model, under an ordinary tide that leaves little choice" (
+  crossings: Crossings,
+  spare: [u8; 4],
+) {
+  var ropes = Moorings.new(4)
+  ropes.play(:pick_up)
+  for (heading, pass) in crossings.first_items(5) {
+    ropes.play(:cross(heading, pass)) catch _ {}
+  }
+
+  start = Beach.new(ropes, tide_from(2, spare))
+  spring = spring_tide(start) else return
+  expect middling_tide(start, spring).floods_at == middling_floods_for(start, spring.floods_at)
 }

@@ -86,3 +86,28 @@ pub fn first_tide_with_a_way(start: Beach) -> List<Size>? {
       floods_at => soonest_finish(Beach.new(start.moorings, Tide.new(floods_at))) is not none
     )
 }
+
+// Halfway between the two tides, or if that leaves no way back, the tide that NOTES.md gives.
+pub fn middling_floods_for(start: Beach, spring: [Size]) -> List<Size> {
+  ordinary = start.tide.floods_at
+  var floods_at = List<Size>()
+  for row, minute in spring { floods_at.push(minute + (ordinary[row] - minute) / 2) }
+  if has_a_way(start, floods_at) { return floods_at }
+
+  for row in reverse 0..floods_at.size {
+    while floods_at[row] < ordinary[row]
+        and not has_a_way(start, ordinary[..row] + floods_at[row..]) {
+      floods_at[row] += 1
+    }
+  }
+
+  floods_at
+}
+
+fn has_a_way(start: Beach, floods_at: [Size]) -> Bool {
+  for row in 1..floods_at.size {
+    if floods_at[row] >= floods_at[row - 1] { return false }
+  }
+
+  soonest_finish(Beach.new(start.moorings, Tide.new(floods_at))) is not none
+}
