@@ -81,7 +81,7 @@ pub fn App.new(level: Level, seed: Seed, tide_kind: TideKind = :ordinary) -> App
   claim result.level == level and result.seed == seed and result.tide_kind == tide_kind
   claim is_fresh(result)
 
-  // A seed has the same tangle on both tides.
+  // A seed has the same tangle on every tide.
   claim result.beach.moorings == storm.puzzle(level, seed).start.moorings
 
   puzzle = storm.puzzle(level, seed).on_tide(tide_kind)
@@ -256,12 +256,15 @@ pub fn App.restart(edit self) {
   self = App.new(@level, @seed, @tide_kind)
 }
 
-// Starts the same tangle afresh on the other tide.
+// Starts the same tangle afresh on the next tide.
 pub fn App.switch_tide(edit self) {
-  claim @level == old @level and @seed == old @seed and @tide_kind != old @tide_kind
+  claim @level == old @level and @seed == old @seed
+  claim (old @tide_kind, @tide_kind) is (:ordinary, :middling)
+    | (:middling, :spring)
+    | (:spring, :ordinary)
   claim is_fresh(self)
 
-  self = App.new(@level, @seed, if @tide_kind is :ordinary { :spring } else { :ordinary })
+  self = App.new(@level, @seed, TideKind.all.get(Int(@tide_kind) + 1) else :ordinary)
 }
 
 pub fn App.new_storm(edit self) {

@@ -44,8 +44,8 @@ pub spec fn Tide.is_halfway_between(self, one: Tide, other: Tide) -> Bool {
     }
 }
 
-// A spring tide leaves no time to waste.
-pub type TideKind = ordinary | spring
+// A spring tide leaves no time to waste, and a middling one is halfway to that.
+pub type TideKind = ordinary | middling | spring
 
 pub type Beach {
   pub readonly moorings: Moorings,

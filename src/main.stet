@@ -1,4 +1,4 @@
-// over-and-under [--beach N] [--seed N] [--tide ordinary|spring]
+// over-and-under [--beach N] [--seed N] [--tide ordinary|middling|spring]
 //
 // Runs the game on the terminal until the player quits.
 import cli

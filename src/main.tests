@@ -51,10 +51,10 @@ test "a beach that doesn't exist is refused" {
 
 test "--tide chooses the tide to start on" {
   run_as_written()
-  tide = each("ordinary", "spring")
+  (tide, countdown) = each(("ordinary", "64m"), ("middling", "54m"), ("spring", "44m"))
   Env.arguments = ["--beach", "8", "--seed", "2", "--tide", tide]
   Stdin.after(1s, "q")
-  expect main() == 0 and Stdout.out.contains(if tide == "spring" { "44m" } else { "64m" })
+  expect main() == 0 and Stdout.out.contains(countdown)
 }
 
 test "a tide that doesn't exist is refused" {

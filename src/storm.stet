@@ -63,17 +63,30 @@ pub fn Puzzle.on_tide(self, kind: TideKind) -> Puzzle {
   claim terminates
   claim never panics except ["deep recursion"]
 
-  if kind is :spring and way_back.spring_tide(@start) is some(tide) {
-    start = Beach.new(@start.moorings, tide)
-    if way_back.best_way(start) is some(solution) { return Puzzle { start, solution } }
+  match kind {
+    :ordinary => @on_own_tide()
+    :middling => @under(way_back.middling_tide(@start, @on_spring_tide().start.tide))
+    :spring => @on_spring_tide()
   }
+}
 
+fn Puzzle.on_spring_tide(self) -> Puzzle {
+  if way_back.spring_tide(@start) is some(tide) { @under(tide) } else { @on_own_tide() }
+}
+
+fn Puzzle.under(self, take tide: Tide) -> Puzzle {
+  start = Beach.new(@start.moorings, tide)
+  solution = way_back.best_way(start) else return @on_own_tide()
+  Puzzle { start, solution }
+}
+
+fn Puzzle.on_own_tide(self) -> Puzzle {
   // The storm's reversal is a way back, so none of these searches should come up empty. Falling
   // back on it keeps every tangle one that can be saved, whatever they do.
   Puzzle { start: @start, solution: way_back.best_way(@start) else @solution }
 }
 
-// On either tide, every tangle has a way back from minute 0, and its solution is a best way.
+// On any tide, every tangle has a way back from minute 0, and its solution is a best way.
 pub fn solution_is_best(level: Level, seed: Seed, kind: TideKind) -> Bool {
   claim succeeds and result
 

@@ -115,3 +115,16 @@ test "the first beaches leave time to work in any order, and to pull after every
     pulls_each_time: true,
   }) == 100
 }
+
+test "the middling tide lies between the other two, on the same tangle, and can be beaten" (
+  level: Level,
+  seed: Seed,
+) {
+  made = puzzle(level, seed)
+  (middling, spring) = (made.on_tide(:middling), made.on_tide(:spring))
+  expect middling.start.moorings == made.start.moorings
+  expect saves_every_boat(middling.start, middling.solution)
+  for row, minute in middling.start.tide.floods_at {
+    expect spring.start.tide.floods_at[row] <= minute <= made.start.tide.floods_at[row]
+  }
+}

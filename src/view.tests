@@ -165,6 +165,7 @@ test "the title gives the beach, the seed and the minute apart, all through any 
     screen = type_into(edit app, "")
     title = screen.lines()[0]
     expect title.contains(" Beach {Int(level) + 1} of 8: ") and title.contains(" {level.title}  ")
+    expect title.contains("Middling tide") == (app.tide_kind is :middling)
     expect title.contains("Spring tide") == (app.tide_kind is :spring)
     expect title.ends_with("  seed {app.seed}  minute {app.beach.minute}")
   }
@@ -194,12 +195,25 @@ fn minutes_shown(screen: Str) -> List<Int> {
   })
 }
 
-test "t starts the same tangle on the spring tide, and Enter keeps to it" {
+test "t goes from ordinary to middling to spring and back, on the same tangle" {
   var app = App.new(:breeze, 1)
   ropes = copy app.beach.moorings
   expect minutes_shown(type_into(edit app, "")) == [26, 22]
 
-  var screen = type_into(edit app, "jtz")
+  screen = type_into(edit app, "jtz")
+  expect minutes_shown(screen) == [16, 13] and app.beach.moorings == ropes
+  expect screen.contains("Middling tide") and screen.contains("minute 0")
+  expect screen.contains("no move to take back")
+  expect minutes_shown(type_into(edit app, "t")) == [6, 5]
+  expect minutes_shown(type_into(edit app, "t")) == [26, 22]
+}
+
+test "t twice starts the same tangle on the spring tide, and Enter keeps to it" {
+  var app = App.new(:breeze, 1)
+  ropes = copy app.beach.moorings
+  expect minutes_shown(type_into(edit app, "")) == [26, 22]
+
+  var screen = type_into(edit app, "jtjtz")
   expect minutes_shown(screen) == [6, 5] and app.beach.moorings == ropes
   expect screen.contains("Spring tide") and screen.contains("minute 0")
   expect screen.contains("no move to take back")
@@ -222,17 +236,23 @@ test "r and n keep the tide, and so does Enter after the last beach" {
   expect app.beach == App.new(:hurricane, app.seed, kind).beach and app.tide_kind == kind
 }
 
-test "a beach that's saved on the ordinary tide offers t as well as Enter" {
-  var app = App.new(each(:breeze, :hurricane), 1, each(TideKind.all))
+test "a beach that's saved offers t for the next harder tide, as well as Enter" {
+  (tide, ending) = each(
+    (TideKind.ordinary, " middling tide."),
+    (TideKind.middling, " spring tide."),
+    (TideKind.spring, "."),
+  )
+
+  var app = App.new(each(:breeze, :hurricane), 1, tide)
   screen = type_into(edit app, winning_keys(app))
-  expect screen.lines()[21].contains("Enter") and screen.lines()[21].ends_with(".")
-  expect screen.lines()[21].contains(", or t ") == (app.tide_kind is :ordinary)
+  expect screen.lines()[21].contains("Enter") and screen.lines()[21].ends_with(ending)
+  expect screen.lines()[21].contains(", or t ") == (tide is not :spring)
 }
 
 test "the replay saves every boat on the spring tide, and t does nothing while it runs" {
   var app = App.new(:hurricane, 2)
   expect minutes_shown(type_into(edit app, "")) == [64, 62, 57, 49, 36, 25, 14]
-  expect minutes_shown(type_into(edit app, "t")) == [44, 43, 42, 36, 28, 18, 12]
+  expect minutes_shown(type_into(edit app, "tt")) == [44, 43, 42, 36, 28, 18, 12]
   _ = watch_replay(edit app)
   screen = type_into(edit app, "t")
   expect screen.contains("has saved every boat") and screen.count("(@)") == 7
@@ -301,7 +321,7 @@ test "a crossing on the wrong side is undone by hand, if there's time" {
   var app = App.new(:breeze, 1)
   expect type_into(edit app, " oh").contains("minute 1")
   expect follow_hints(edit app).contains("in 9 minutes")
-  expect prompt_after(edit app, "t oh").contains("Take back 1 minute,")
+  expect prompt_after(edit app, "tt oh").contains("Take back 1 minute,")
 }
 
 test "he says to pull, to coil, and that there's nothing left to do" {
@@ -354,12 +374,17 @@ test "h does nothing during the replay" {
   expect not prompt_after(edit app, "s").contains("old fisher")
 }
 
-test "the longest title and every key can be read whole on a spring tide" {
-  var app = App.new(:violent, Seed.max_value(), :spring)
+test "the longest title and every key can be read whole on the harder tides" {
+  (tide, title, minutes) = each(
+    (TideKind.middling, "Middling tide", [42, 41, 38, 32, 24, 15, 8]),
+    (TideKind.spring, "Spring tide", [35, 34, 33, 32, 24, 14, 8]),
+  )
+
+  var app = App.new(:violent, Seed.max_value(), tide)
   screen = type_into(edit app, "h")
-  expect minutes_shown(screen) == [35, 34, 33, 32, 24, 14, 8]
+  expect minutes_shown(screen) == minutes
   lines = screen.lines().map(line => line.words().list().join(" "))
-  expect lines[0] == "Spring tide Beach 7 of 8: Violent Storm seed 4294967295 minute 0"
+  expect lines[0] == "{title} Beach 7 of 8: Violent Storm seed 4294967295 minute 0"
   expect lines[22] == "↑↓ walk space pick up/put down o over u under p pull tight c coil h hint"
   expect lines[23] == "z take back r restart n new tangle t switch tide s show me ? help q quit"
 }
@@ -370,4 +395,43 @@ test "the help explains h and t, and doesn't hide that it's a spring tide" {
   expect screen.contains("The storm has") and screen.contains("Press Enter to go")
   expect screen.contains("Press h for a hint") and screen.contains("Press t to start afresh")
   expect screen.lines()[0].contains(" Spring tide ")
+}
+
+test "a beach that's saved on the middling tide offers the spring tide, and Enter keeps to middling" {
+  var app = App.new(:breeze, 1, :middling)
+  var screen = type_into(edit app, "j oupckc")
+  expect screen.contains("in 7 minutes! That matches the old fisher.")
+  expect screen.contains("or t to try this one on the spring tide.")
+
+  screen = type_into(edit app, "\r")
+  expect screen.contains("Middling tide  Beach 2") and minutes_shown(screen) == [16, 14, 8]
+
+  app = App.new(:breeze, 1)
+  expect type_into(edit app, "j oupckc").contains("or t to try this one on the middling tide.")
+}
+
+test "the replay, the hints and the verdict go by the middling tide" {
+  var app = App.new(:hurricane, 2, :middling)
+  expect minutes_shown(type_into(edit app, "")) == [54, 52, 49, 42, 32, 21, 13]
+  screen = watch_replay(edit app)
+  expect screen.contains("has saved every boat") and screen.contains("minute 50")
+
+  expect prompt_after(edit app, "sjjjjh").contains("Take back 2 minutes,")
+  _ = type_into(edit app, "zz")
+  expect follow_hints(edit app).contains("in 53 minutes! The old fisher needs 50.")
+}
+
+test "the middling tide takes a boat when its time is up, and r keeps to that tide" {
+  var app = App.new(:near_gale, 1, :middling)
+  expect minutes_shown(type_into(edit app, "")) == [19, 17, 12, 7]
+  screen = type_into(edit app, "jkjkjkjh")
+  expect screen.contains("reached Fulmar's line") and screen.contains("minute 7")
+  expect screen.contains("Take back 4 minutes,")
+  expect minutes_shown(type_into(edit app, "r")) == [19, 17, 12, 7]
+}
+
+test "a tangle that has no way back at halfway can still be saved on the middling tide" {
+  var app = App.new(:hurricane, 4, :middling)
+  expect minutes_shown(type_into(edit app, "")) == [54, 52, 48, 41, 33, 22, 11]
+  expect follow_hints(edit app).contains("That matches the old fisher.")
 }

@@ -9,6 +9,7 @@ import ./tangle { Row }
 // With a long seed, there's no room for both the game's name and the tide's.
 pub table title(tide: TideKind) -> Str {
   :ordinary => "Over and Under"
+  :middling => "Middling tide"
   :spring   => "Spring tide"
 }
 
@@ -78,9 +79,11 @@ pub fn prompt(app: App) -> Text {
 }
 
 table ways_on(is_last_beach: Bool, tide: TideKind) -> Str {
-  false | :ordinary => "Press Enter for the next beach, or t to try this one on the spring tide."
+  false | :ordinary => "Press Enter for the next beach, or t to try this one on the middling tide."
+  false | :middling => "Press Enter for the next beach, or t to try this one on the spring tide."
   false | :spring   => "Press Enter for the next beach."
-  true  | :ordinary => "You've weathered them all. Enter brings another hurricane, or t a spring tide."
+  true  | :ordinary => "You've weathered them all. Enter brings a new hurricane, or t a middling tide."
+  true  | :middling => "You've weathered them all. Enter brings another hurricane, or t a spring tide."
   true  | :spring   => "You've weathered them all. Enter brings another hurricane."
 }
 

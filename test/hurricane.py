@@ -47,8 +47,13 @@ try:
     # He has to search from every minute that's taken back.
     press("r" + WINNING_KEYS[:WINNING_KEYS.index("c") + 1] + "k" + "kj" * 7, "adrift")
     press_promptly("h", "sees no way from here")
+    press_promptly("t", "Middling tide")
     press_promptly("t", "Spring tide")
     press_promptly("n", "seed 3")
+
+    # Halfway leaves no way back on seed 4, so its middling tide takes a search for each row.
+    press("tt", "Middling tide")
+    press_promptly("n", "seed 4")
     os.write(terminal, b"q")
     read_until(lambda _: game.poll() is not None, "the end")
     assert game.returncode == 0, game.returncode
