@@ -14,7 +14,7 @@ const method = "Work from the right, where the free ends are. A line with no cro
 
 const time = "A step, a crossing, a pull and a coil each take a minute, and thinking takes none. One pull can clear many crossings, so save them up when time is short, and free the lowest boat first."
 
-const extras = "Press h for a hint: the old fisher names your best move from here, or the minutes to take back. Press t to start afresh on the other tide. The spring tide leaves no time to waste."
+const extras = "Press h for a hint: the old fisher names your best move from here, or the minutes to take back. Press t to start afresh on the next tide: ordinary, middling, then spring, which leaves no time to waste."
 
 // Draws the page over the rest of the screen, and returns true when the player closes it.
 pub fn show(title: Str) -> Bool {

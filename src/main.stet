@@ -17,10 +17,10 @@ type BeachNumber = Int where 1 <= it <= Level.all.size, "has to be from 1 to 8"
 data Options {
   beach: BeachNumber = 1,      // the beach to start on, from 1 to 8
   seed: Seed?,                 // play the same tangles as another game with this seed
-  tide: TideKind = :ordinary,  // the tide to start on
+  tide: TideKind = :ordinary,  // the tide
 }
 
-Options is cli.Cli { beach as "--beach N", seed as "--seed N", tide as "--tide" }
+Options is cli.Cli { beach as "--beach N", seed as "--seed N", tide as "--tide T" }
 
 // A seed that's drawn at random is short enough to copy from the screen.
 const random_seeds = 100_000

@@ -61,3 +61,14 @@ test "a tide that doesn't exist is refused" {
   Env.arguments = ["--tide", "neap"]
   expect main() == 2 and Log.lines.any(line => line.contains("--tide"))
 }
+
+test "--help names all three tides, within 80 columns" {
+  Env.arguments = ["--help"]
+  var lines = List<Text>()
+  _ = cli.read<Options>("over-and-under", prints_help: false) catch e {
+    lines = e.help.map(line => "{line}")
+  }
+
+  expect lines.any(line => line.contains("ordinary, middling, spring"))
+  expect lines.all(line => line.size <= 80)
+}

@@ -389,12 +389,14 @@ test "the longest title and every key can be read whole on the harder tides" {
   expect lines[23] == "z take back r restart n new tangle t switch tide s show me ? help q quit"
 }
 
-test "the help explains h and t, and doesn't hide that it's a spring tide" {
-  var app = App.new(each(:breeze, :hurricane), 1, :spring)
+test "the help explains h and t, and doesn't hide which tide it is" {
+  (tide, title) = each((TideKind.middling, " Middling tide "), (TideKind.spring, " Spring tide "))
+  var app = App.new(each(:breeze, :hurricane), 1, tide)
   screen = type_into(edit app, "?", each((80, 24), (80, 22)))
   expect screen.contains("The storm has") and screen.contains("Press Enter to go")
   expect screen.contains("Press h for a hint") and screen.contains("Press t to start afresh")
-  expect screen.lines()[0].contains(" Spring tide ")
+  expect ["ordinary,", "middling,", "spring,", "waste."].all(word => screen.contains(word))
+  expect screen.lines()[0].contains(title)
 }
 
 test "a beach that's saved on the middling tide offers the spring tide, and Enter keeps to middling" {
