@@ -158,6 +158,10 @@ pub fn App.play(edit self, move: Move) {
     :walk(_) | :cross(_, _) | :pick_up | :put_down => none
   }
 
+  proof if @hint is some(shown) and move is :pick_up | :put_down {
+    hint.stays_right(shown, before, move, @beach, @past)
+  }
+
   if @beach.minute > before.minute {
     @past.push(before)
     @hint = none

@@ -3,7 +3,7 @@ import ./beach { Beach, minutes_for }
 import ./moorings { Move }
 import ./outlook { can_finish, can_finish_after }
 import ./way_back { best_way }
-import ./way_law { has_way_back, is_best_way }
+import ./way_law { Way, has_way_back, is_best_way, is_step_back }
 
 // The move is one that takes time, and `take_back` counts minutes.
 pub type Hint = next(Move) | take_back(Size) | nothing_left
@@ -17,11 +17,13 @@ pub spec fn Hint.is_right_for(self, now: Beach, past: [Beach]) -> Bool {
       :take_back(minutes) => 1 <= minutes <= past.size
         and has_way_back(past[past.size - minutes])
         and every later in past.size - minutes + 1..past.size { not has_way_back(past[later]) }
-      :next(named) => any way: [Move] {
-        is_best_way(now, way) and way.first_where(move => minutes_for(move) > 0) == named
-      }
+      :next(named) => any way: Way { starts_best(now, way, named) }
       :nothing_left => true
     }
+}
+
+spec fn starts_best(now: Beach, way: Way, named: Move) -> Bool {
+  is_best_way(now, way.moves) and way.moves.first_where(move => minutes_for(move) > 0) == named
 }
 
 pub fn hint_for(now: Beach, past: [Beach]) -> Hint {
@@ -31,10 +33,11 @@ pub fn hint_for(now: Beach, past: [Beach]) -> Hint {
   claim if result is :next(named) { can_finish_after(now, named) }
   claim if can_finish(now) { result is not :take_back(_) }
 
-  proof if now.outcome() is :saved { prove way_law.is_way_back(now, [], now.minute) }
+  proof if now.outcome() is :saved { way_law.is_a_way(now, Way { moves: [] }, now.minute) }
   if best_way(now) is some(way) {
     proof outlook.first_move_finishes(now, way, now.minute + way.sum(move => minutes_for(move)))
     move = way.first_where(move => minutes_for(move) > 0) else return :nothing_left
+    prove starts_best(now, Way { moves: way }, move)
     return :next(move)
   }
 
@@ -42,4 +45,29 @@ pub fn hint_for(now: Beach, past: [Beach]) -> Hint {
   minute = past.find_last_where(earlier => best_way(earlier) is not none)
     else panic("every tangle has a way back from minute 0")
   :take_back(past.size - minute)
+}
+
+// Picking up and putting down undo each other in no time, so the best ways stay the same.
+pub proof fn stays_right(hint: Hint, before: Beach, move: Move, after: Beach, past: [Beach]) {
+  require move is :pick_up | :put_down, is_step_back(before, move, after)
+  require hint.is_right_for(before, past)
+  claim hint.is_right_for(after, past)
+
+  spec back: Move = if move is :pick_up { :put_down } else { :pick_up }
+  prove is_step_back(after, back, before)
+  way_law.step_keeps_ways(before, move, after)
+  way_law.step_keeps_ways(after, back, before)
+  if hint is :next(named) {
+    prove every way: Way {
+      if starts_best(before, way, named) { hint.is_right_for(after, past) }
+    } by {
+      spec longer = Way { moves: [back] + way.moves }
+      prove way_law.is_way_back(
+        after,
+        longer.moves,
+        before.minute + way.moves.sum(next => minutes_for(next)),
+      )
+      prove starts_best(after, longer, named)
+    }
+  }
 }

@@ -5,7 +5,7 @@
 import ./beach { Beach, Tide, follows }
 import ./moorings { Move }
 import ./tangle { Crossing, Gap, after_pull, after_tug, after_tug_with, max_lines }
-import ./way_law { is_step_back, is_way_back, left_to_undo, undone_at }
+import ./way_law { Way, is_step_back, is_way_back, left_to_undo, undone_at }
 
 // No row from `crossed_rows` on down has a crossing.
 pub spec data Outlook {
@@ -142,18 +142,21 @@ pub spec fn can_finish_after(start: Beach, move: Move) -> Bool {
     and any finish: Int, steps: Int { next.finishes(start.minute + 1, start.tide, finish, steps) }
 }
 
+// Each minute until the top row floods has one move, and at most one free step.
+spec fn most_steps(start: Beach) -> Int { 2 * max(start.tide.floods_at[0] - start.minute, 0) }
+
 pub proof fn ways_back_finish(start: Beach) {
-  claim every moves: [Move], finish: Int {
-    if is_way_back(start, moves, finish) {
-      outlook_of(start).finishes(start.minute, start.tide, finish, 2 * moves.size)
+  claim every way: Way, finish: Int {
+    if is_way_back(start, way.moves, finish) {
+      outlook_of(start).finishes(start.minute, start.tide, finish, most_steps(start))
     }
   } by {
-    way_back_finishes(start, moves, finish)
+    way_back_finishes(start, way.moves, finish)
   }
 }
 
 pub proof fn first_move_finishes(start: Beach, moves: [Move], finish: Int) {
-  require is_way_back(start, moves, finish), moves.size <= 1 << 56
+  require is_way_back(start, moves, finish)
   claim if moves.first_where(move => beach.minutes_for(move) > 0) is some(move) {
     can_finish_after(start, move) and start.outcome() is :unfinished
   } else {
@@ -190,11 +193,11 @@ pub proof fn keeps_a_way(before: Beach, move: Move) {
 
 proof fn way_back_finishes(start: Beach, moves: [Move], finish: Int) {
   require is_way_back(start, moves, finish)
-  claim outlook_of(start).finishes(start.minute, start.tide, finish, 2 * moves.size)
+  claim outlook_of(start).finishes(start.minute, start.tide, finish, most_steps(start))
   decreases moves.size
 
   if moves.size > 0 {
-    spec steps = 2 * moves.size
+    spec steps = most_steps(start)
     prove every next: Beach {
       if is_step_back(start, moves[0], next) and is_way_back(next, moves[1..], finish) {
         outlook_of(start).finishes(start.minute, start.tide, finish, steps)
@@ -202,8 +205,9 @@ proof fn way_back_finishes(start: Beach, moves: [Move], finish: Int) {
     } by {
       outlook_follows(start, moves[0], next)
       way_back_finishes(next, moves[1..], finish)
-      more_steps_finish(outlook_of(next), next.minute, start.tide, finish, steps - 2, steps - 1)
-      more_steps_finish(outlook_of(next), next.minute, start.tide, finish, steps - 2, steps)
+      if moves[0] is not :pick_up | :put_down {
+        more_steps_finish(outlook_of(next), next.minute, start.tide, finish, steps - 2, steps - 1)
+      }
     }
   }
 }

@@ -103,6 +103,7 @@ pub fn solution_is_best(level: Level, seed: Seed, kind: TideKind) -> Bool {
   }
 
   proof way_law.ways_join(made.start, made.solution, played, [], played.minute)
+  proof way_law.is_a_way(made.start, way_law.Way { moves: made.solution }, played.minute)
   best = made.on_tide(kind)
   way_back.best_way(best.start) == best.solution
 }

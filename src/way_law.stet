@@ -43,14 +43,18 @@ pub spec fn is_way_back(start: Beach, moves: [Move], finish: Int) -> Bool {
   }
 }
 
+// An `any` or `every` over a bare list stops at the longest that code can hold. Ways are kept in
+// this record so that there's always room for one more move.
+pub spec data Way { moves: List<Move> }
+
 pub spec fn has_way_back(start: Beach) -> Bool {
-  any moves: [Move], finish: Int { is_way_back(start, moves, finish) }
+  any way: Way, finish: Int { is_way_back(start, way.moves, finish) }
 }
 
 pub spec fn is_best_way(start: Beach, moves: [Move]) -> Bool {
   soonest = start.minute + moves.sum(move => beach.minutes_for(move))
-  is_way_back(start, moves, soonest) and every other: [Move], finish: Int {
-    if is_way_back(start, other, finish) { soonest <= finish }
+  is_way_back(start, moves, soonest) and every other: Way, finish: Int {
+    if is_way_back(start, other.moves, finish) { soonest <= finish }
   }
 }
 
@@ -92,5 +96,28 @@ pub proof fn way_back_saves(start: Beach, moves: [Move], finish: Int) {
     } by {
       way_back_saves(next, moves[1..], finish)
     }
+  }
+}
+
+pub proof fn is_a_way(start: Beach, way: Way, finish: Int) {
+  require is_way_back(start, way.moves, finish)
+  claim has_way_back(start)
+}
+
+// Every way back from after a step gives one from before it, which finishes at the same minute.
+pub proof fn step_keeps_ways(before: Beach, move: Move, after: Beach) {
+  require is_step_back(before, move, after)
+  claim every way: Way, finish: Int {
+    if is_way_back(after, way.moves, finish) {
+      has_way_back(before) and every best: Way {
+        if is_best_way(before, best.moves) {
+          before.minute + best.moves.sum(next => beach.minutes_for(next)) <= finish
+        }
+      }
+    }
+  } by {
+    spec longer = Way { moves: [move] + way.moves }
+    prove is_way_back(before, longer.moves, finish)
+    is_a_way(before, longer, finish)
   }
 }
