@@ -59,6 +59,13 @@ pub fn puzzle(level: Level, seed: Seed) -> Puzzle {
 pub fn Puzzle.on_tide(self, kind: TideKind) -> Puzzle {
   claim result.start.moorings == @start.moorings and result.start.tide.is_no_later_than(@start.tide)
   claim if kind is :ordinary { result.start == @start }
+  claim if kind is :middling {
+    spring = @on_spring_tide().start.tide
+    spring.is_no_later_than(result.start.tide)
+      and way_back.is_middling(result.start.tide, @start, spring)
+  }
+
+  claim if kind is :spring { result == @on_spring_tide() }
   claim if has_way_back(@start) { is_best_way(result.start, result.solution) }
   claim terminates
   claim never panics except ["deep recursion"]
@@ -68,6 +75,13 @@ pub fn Puzzle.on_tide(self, kind: TideKind) -> Puzzle {
     :middling => @under(way_back.middling_tide(@start, @on_spring_tide().start.tide))
     :spring => @on_spring_tide()
   }
+}
+
+// On the middling tide, no row floods sooner than on the spring tide, or later than on the
+// ordinary.
+pub proof fn middling_lies_between(made: Puzzle) {
+  claim made.on_tide(:spring).start.tide.is_no_later_than(made.on_tide(:middling).start.tide)
+  claim made.on_tide(:middling).start.tide.is_no_later_than(made.on_tide(:ordinary).start.tide)
 }
 
 fn Puzzle.on_spring_tide(self) -> Puzzle {

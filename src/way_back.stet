@@ -74,7 +74,10 @@ pub fn spring_tide(start: Beach) -> Tide? {
 // Halfway doesn't always leave a way back. The spring tide counts on the free step out of each row
 // as it floods, and a row that floods a little later takes that step away. Then the water waits.
 pub fn middling_tide(start: Beach, spring: Tide) -> Tide {
-  require spring.floods_at.size == start.moorings.rows()
+  proved require spring.is_no_later_than(start.tide)
+  claim result.is_no_later_than(start.tide) and spring.is_no_later_than(result)
+  claim is_middling(result, start, spring)
+  claim result == start.tide or has_way_back(Beach.new(start.moorings, result))
 
   halfway = spring.halfway_to(start.tide)
   if leaves_a_way(start, halfway) { return halfway }
@@ -82,6 +85,9 @@ pub fn middling_tide(start: Beach, spring: Tide) -> Tide {
   // A row is only brought forward if that leaves a way back, so there's one at every step.
   var tide = start.tide
   for row in reverse 0..start.moorings.rows() {
+    invariant halfway.is_no_later_than(tide) and tide.is_no_later_than(start.tide)
+    invariant tide == start.tide or has_way_back(Beach.new(start.moorings, tide))
+
     for minute in halfway.floods_at[row]..tide.floods_at[row] {
       sooner = tide.with_sooner_flood(Row(row), minute) else continue
       if leaves_a_way(start, sooner) {
@@ -92,6 +98,16 @@ pub fn middling_tide(start: Beach, spring: Tide) -> Tide {
   }
 
   tide
+}
+
+// No row floods sooner than halfway, and each floods just then if that leaves a way back.
+pub spec fn is_middling(tide: Tide, ordinary: Beach, spring: Tide) -> Bool {
+  every halfway: Tide {
+    if halfway.is_halfway_between(spring, ordinary.tide) {
+      halfway.is_no_later_than(tide)
+        and if has_way_back(Beach.new(ordinary.moorings, halfway)) { tide == halfway }
+    }
+  }
 }
 
 fn leaves_a_way(start: Beach, tide: Tide) -> Bool {
