@@ -1,7 +1,7 @@
 # Notes
 
 ## Open questions
-- **What should the middling tide be where halfway leaves no way back?** That's about 1 tangle in 11 on beach 8, and 1 in 100 on beaches 6 and 7. The spring tide counts on the free step out of each row as it floods, and a row that floods a minute later takes that step away. Rule 5 says that every tangle can be saved, so on just those tangles the water waits, as given below. For example, halfway on beach 8 of seed 4 is 54, 52, 48, 40, 33, 22, 11, and the game has 41 for the 40. The alternative is to flood a row a little sooner than halfway, which gives the step back.
+- **What should the middling tide be where halfway leaves no way back?** That's about 1 tangle in 11 on beach 8, and under 1 in 100 on beaches 6 and 7. The spring tide counts on the free step out of each row as it floods, and a row that floods a minute later takes that step away. Rule 5 says that every tangle can be saved, so on just those tangles the water waits, as given below. For example, halfway on beach 8 of seed 4 is 54, 52, 48, 40, 33, 22, 11, and the game has 41 for the 40. The alternative is to flood a row a little sooner than halfway, which gives the step back.
 
 ## Rules that must always hold
 1. When I step over a line, mine lies on top, and when I duck under, it lies beneath. The screen shows it that way.
