@@ -37,7 +37,6 @@ pub fn hint_for(now: Beach, past: [Beach]) -> Hint {
   if best_way(now) is some(way) {
     proof outlook.first_move_finishes(now, way, now.minute + way.sum(move => minutes_for(move)))
     move = way.first_where(move => minutes_for(move) > 0) else return :nothing_left
-    prove starts_best(now, Way { moves: way }, move)
     return :next(move)
   }
 
@@ -55,6 +54,8 @@ pub proof fn stays_right(hint: Hint, before: Beach, move: Move, after: Beach, pa
 
   spec back: Move = if move is :pick_up { :put_down } else { :pick_up }
   prove is_step_back(after, back, before)
+
+  // Each beach has every way back that the other has.
   way_law.step_keeps_ways(before, move, after)
   way_law.step_keeps_ways(after, back, before)
   if hint is :next(named) {
@@ -62,11 +63,6 @@ pub proof fn stays_right(hint: Hint, before: Beach, move: Move, after: Beach, pa
       if starts_best(before, way, named) { hint.is_right_for(after, past) }
     } by {
       spec longer = Way { moves: [back] + way.moves }
-      prove way_law.is_way_back(
-        after,
-        longer.moves,
-        before.minute + way.moves.sum(next => minutes_for(next)),
-      )
       prove starts_best(after, longer, named)
     }
   }

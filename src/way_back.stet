@@ -53,7 +53,6 @@ pub fn best_way(start: Beach) -> List<Move>? {
   done = try first_to_finish(start, :as_timed)
   proof way_law.ways_join(start, done.moves, done.beach, [], done.beach.minute)
   proof way_law.way_back_saves(start, done.moves, done.beach.minute)
-  proof way_law.is_a_way(start, way_law.Way { moves: done.moves }, done.beach.minute)
   done.moves
 }
 

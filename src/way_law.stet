@@ -118,6 +118,5 @@ pub proof fn step_keeps_ways(before: Beach, move: Move, after: Beach) {
   } by {
     spec longer = Way { moves: [move] + way.moves }
     prove is_way_back(before, longer.moves, finish)
-    is_a_way(before, longer, finish)
   }
 }
