@@ -43,7 +43,7 @@ Every tangle has three tides. The ordinary tide leaves time to spare. The spring
 t goes from ordinary to middling to spring, and back to ordinary. r, n and Enter keep the tide that you're on.
 
 ## What's proved
-These hold of the game's state (src/app.stet), with the tide included. The proofs stop there, so they don't cover which key does what, or what's drawn.
+These are proved of the game's state (src/app.stet). Which key does what, and what's drawn, are only tested.
 
 **Moves**
 - Until the beach is saved or lost, every legal move is accepted, except a walk into a flooded row. Any other move is refused, and leaves the beach and the clock as they were.
@@ -52,32 +52,35 @@ These hold of the game's state (src/app.stet), with the tide included. The proof
 - A step, a crossing, a pull and a coil take one minute each. A boat is adrift just when its row's time has run out with its line uncoiled.
 
 **Pulling**
-- A pull leaves a tangle that real rope could slide into, with every end where it was. So does every other move but crossing. "Could slide" means that the braid's Dynnikov coordinates are unchanged (src/rope_law.stet). That those tell all braids apart is a published theorem, which is taken on trust.
-- A pull leaves no loose loop, where two lines cross twice running with the same one on top and no third line crosses either of them in between. That covers any two such crossings that are laid out side by side in the picture's columns.
+
+A tangle is *tight* when a pull finds nothing to remove (src/slack.stet). Real rope could sometimes still be worked shorter.
+- A pull only slides the lines as real rope could, with every end where it was. Only a crossing can really change the tangle. This rests on a published theorem about braids, which is taken on trust (Dynnikov's coordinates, in src/rope_law.stet).
+- A pull leaves no loose loop, where two lines cross twice running with the same one on top and no third line crosses either of them in between. That covers any two such crossings that lie side by side in the picture.
 - Nor does a pull leave any crossing on a loose line, and it's never refused while there's one to clear. A line is loose if it ends in its boat's row and is on top of all that it crosses, or beneath, and no line from above that row crosses one from below.
 - If you cross a line, come straight back on the same side and pull, you have no more crossings than before. If you walk back a tight tangle's latest crossings, latest first, a pull removes exactly those.
 
 **Puzzles**
 - Every seed gives a puzzle on every beach, and making it ends without a panic. Its tangle is tight, has every line crossed, and is at most 14 crossings wide.
-- The storm's moves, reversed with the pulls and coils put in, are a way back on the ordinary tide. No check at run time is involved.
-- A seed has the same tangle on all three tides, and the spring tide floods no row later than the ordinary one.
-- The middling tide floods no row sooner than the spring tide, or later than the ordinary one. It's exactly halfway whenever that leaves a way back, and never sooner than halfway. How long it waits otherwise is only tested.
-- On every tide, the puzzle's solution is a best way. It's accepted move by move and saves every boat, and no way back finishes sooner. If the search for a spring tide ever failed, the beach would get the ordinary one in place of both the others. That it doesn't is only tested.
+- Every tangle can be saved on all three tides, and the replay's moves are a best way: no way back finishes sooner.
+- On the ordinary tide, reversing the storm's moves is a way back, once the pulls and coils are put in.
+- A seed has the same tangle on all three tides. No row floods sooner on the middling tide than on the spring tide, or later than on the ordinary one.
+- The middling tide is exactly halfway whenever that leaves a way back, and never sooner than halfway. How long it waits otherwise is only tested.
+- That the spring and middling tides are any harder than the ordinary one is only tested. If the search for a spring tide ever failed, all three would be the ordinary tide.
 
 **Hints**
 
-"Way back" is defined in src/way_law.stet.
-- He says to take back just when no way back is left, and then by the fewest minutes that give one. He says that there's nothing left to do just when the beach is saved. Otherwise he names the first move of a best way that takes time.
+The old fisher looks only for a way back (src/way_law.stet). You have moves that he doesn't, so a beach can sometimes still be saved when he says to take back.
+- He says to take back just when no way back is left, and then by the fewest minutes that give one. He says that there's nothing left to do just when the beach is saved. Otherwise he names the next move of a best way, leaving out picking up and putting down.
 - From any position, doing what each hint says saves every boat, and only the first can say to take back.
-- Asking changes nothing but the hint, and all of the first point holds of a hint for as long as it shows, even after picking up or putting down. A move clears it just when it takes time.
-- These are about the hints that he gives. He would panic if no earlier minute had a way back. Every tangle is proved to have one from minute 0, but that taking back leads to that same tangle and tide is a separate claim (below), and the two aren't joined into a proof that he never panics.
+- Asking changes nothing but the hint, and a hint is right for as long as it shows. That it stays on show when you pick up or put down an end is only tested.
+- It's only tested that asking always gets an answer. The game would panic if no earlier minute had a way back, though every tangle is proved to have one from minute 0.
 
 **Taking back and the replay**
 - Taking back gives exactly the beach from before the last move that took time, and can be repeated back to minute 0. Restarting gives the same puzzle from its start.
 - Your beach changes only by a legal move, by taking back, or by starting a beach afresh. Opening and closing the help leave it alone.
-- Going on does nothing until the beach is saved, and then starts the next beach, or the eighth again.
-- Restarting, a new tangle and going on keep the tide. Switching tides starts the same beach and seed afresh on the next, in the order above.
-- The replay plays the solution, and ends with every boat saved. Nothing that's typed while it runs changes your beach or the moves that you can take back.
+- Going on does nothing until the beach is saved, and then starts the next beach. After the eighth, you stay on the eighth.
+- Restarting, a new tangle and going on keep the tide. Switching tides starts the same beach and seed afresh on the next: ordinary, middling, spring, and ordinary again.
+- The replay ends with every boat saved. Nothing that's typed while it runs changes your beach or the moves that you can take back.
 
 The proofs assume that the program doesn't run out of memory or stack. A pull recurses about once for each crossing, and a minute adds at most one.
 
@@ -89,4 +92,4 @@ The proofs assume that the program doesn't run out of memory or stack. A pull re
 - That a seed's ordinary and spring tides are the ones that it has always had, for a few seeds.
 - That a hint or a new beach comes within a second. The slowest that was found took under a fifth of one.
 - That the order of work matters on later beaches.
-- That a pull also slides loops past other lines and their hooks, that a line which is loose before a pull is clear after it, and that a pull never makes two lines cross more often. Which crossings it looks for is defined by its own search (src/slack.stet), and so is "tight" above. It doesn't always reach the fewest crossings possible (see NOTES.md).
+- That a pull also slides loops past other lines and their hooks, that a line which is loose before a pull is clear after it, and that a pull never makes two lines cross more often.
