@@ -437,3 +437,26 @@ test "a tangle that has no way back at halfway can still be saved on the middlin
   expect minutes_shown(type_into(edit app, "")) == [54, 52, 48, 41, 33, 22, 11]
   expect follow_hints(edit app).contains("That matches the old fisher.")
 }
+
+test "a pull after a trip over two lines and straight back leaves the tangle of minute 0" {
+  (level, seed, keys, minute, count) =
+    each((Level.severe, 30, "jj ookoop", 7, 11), (Level.near_gale, 0, "jjj koojoop", 8, 6))
+
+  var app = App.new(level, Seed(seed))
+  expect type_into(edit app, keys).contains("4 crossings slide free") and app.beach.minute == minute
+  expect app.beach.moorings.crossings == app.puzzle.start.moorings.crossings
+  expect app.beach.moorings.crossings.size == count
+}
+
+test "a trip that's part of a longer walk counts for nothing in the pull" {
+  (level, seed, keys, without_trip, minute, count) = each(
+    (Level.near_gale, 1, " oookoop", " o", 6, 7),
+    (Level.hurricane, 688, "jjjjj uuup", "jjjjj kup", 9, 20),
+  )
+
+  var app = App.new(level, Seed(seed)), direct = copy app
+  expect type_into(edit app, keys).contains("4 crossings slide free") and app.beach.minute == minute
+  _ = type_into(edit direct, without_trip)
+  expect app.beach.moorings.crossings == direct.beach.moorings.crossings
+  expect app.beach.moorings.crossings.size == count
+}
