@@ -5,6 +5,10 @@ fn pulls_to(before: Str, after: Str) -> Bool {
   tightened(crossings_of(before)) == crossings_of(after)
 }
 
+fn walked_back(crossings: [Crossing]) -> List<Crossing> {
+  crossings.reversed().map(crossing => Crossing { ..crossing, top: crossing.top.opposite() })
+}
+
 test "a line is followed through its crossings" {
   crossings = crossings_of("0v 1^")
   expect [0, 1, 2, 3].map(row => line_ending_in(crossings, Row(row))) == [1, 2, 0, 3]
@@ -37,9 +41,7 @@ test "a loop goes however many distant crossings are listed inside it" (
 test "walking back part of a tight tangle leaves just the rest" (drawn: List<Crossing>, count: u8) {
   tight = tightened(drawn)
   kept = max(tight.size - count, 0)
-  back =
-    tight[kept..].reversed().map(crossing => Crossing { ..crossing, top: crossing.top.opposite() })
-  expect tightened(tight + back) == tight[..kept]
+  expect tightened(tight + walked_back(tight[kept..])) == tight[..kept]
 }
 
 test "a third line that's threaded through a loop holds it" {
@@ -194,5 +196,51 @@ test "one pull clears a line that only lies on top of the others, or only beneat
     home = Row(rng.below(lines))
     before = with_wandering_line(lines, home, Pass.all[rng.below(2)], edit rng)
     expect not tightened(before).any(crossing => crossing.touches(home))
+  }
+}
+
+fn drawn_tangle(lines: Int, size: Int, edit rng: random.Rng) -> List<Crossing> {
+  List.filled_by(size, _ => Crossing {
+    gap: Gap(rng.below(lines - 1)),
+    top: Heading.all[rng.below(2)],
+  })
+}
+
+test "a trip out and straight back never changes what a pull leaves" {
+  lines = each(2..=max_lines)
+  var rng = random.new(lines)
+  for _ in 0..1000 {
+    direct = drawn_tangle(lines, rng.below(20), edit rng)
+    out = drawn_tangle(lines, rng.below(7), edit rng)
+    at = rng.below(direct.size + 1)
+    expect tightened(direct[..at] + out + walked_back(out) + direct[at..]) == tightened(direct)
+  }
+}
+
+// Takes out loose loops in a random order, until none is left.
+fn unlooped(crossings: [Crossing], edit rng: random.Rng) -> List<Crossing> {
+  var loops = List<(Int, Int)>()
+  for at, inner in crossings {
+    further = crossings[at + 1..]
+    next = further.find_where(outer => (outer.gap - inner.gap).abs() < 2) else continue
+    if [further[next]] == walked_back([inner]) { loops.push((at, at + 1 + next)) }
+  }
+
+  (inner, outer) = rng.choice(loops) else return copy crossings
+  unlooped(crossings[..inner] + crossings[inner + 1..outer] + crossings[outer + 1..], edit rng)
+}
+
+test "a pull leaves no more than taking out loose loops would, however the moves are mixed" {
+  lines = each(2..=max_lines)
+  var rng = random.new(lines)
+  for _ in 0..1000 {
+    var mixed = List<Crossing>()
+    for _ in 0..3 {
+      out = drawn_tangle(lines, rng.below(8), edit rng)
+      mixed += out + drawn_tangle(lines, rng.below(2), edit rng)
+      mixed += walked_back(out.last_items(rng.below(8)))
+    }
+
+    expect tightened(mixed).size <= unlooped(mixed, edit rng).size
   }
 }
