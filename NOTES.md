@@ -6,7 +6,7 @@
 ## Rules that must always hold
 1. When I step over a line, mine lies on top, and when I duck under, it lies beneath. The screen shows it that way.
 2. Pulling tight removes only crossings that real rope could slide out of. It never passes one line through another, or moves an end.
-3. If I walk a line back the way it came and pull, that crossing goes. So does every loose loop that I can see, where two lines cross twice running with the same one on top and nothing crossing either in between. A line that only lies on top of the others, or only beneath, pulls clear once its end is back in its boat's row, unless lines from either side of that row cross each other.
+3. However many crossings I walk back before I pull, they all go, and a trip out and straight back never changes what the pull leaves. Every loose loop that I can see goes too, where two lines cross twice running with the same one on top and nothing crossing either in between. A pull never leaves more crossings than I'd get by taking out such loops, one after another. A line that only lies on top of the others, or only beneath, pulls clear once its end is back in its boat's row, unless lines from either side of that row cross each other.
 4. I can coil a line when it has no crossings left, and never before.
 5. Every tangle is made by moves that I could make, and reversing them saves every boat before the tide. The old fisher's best way, run backward, counts as those moves. So every tangle can be saved on all three tides, and the replay shows it.
 6. The tide climbs row by row, and takes a boat only when the time shown for its row has run out. A move that's refused costs me nothing.

@@ -57,7 +57,9 @@ A tangle is *tight* when a pull finds nothing to remove (src/slack.stet). Real r
 - A pull only slides the lines as real rope could, with every end where it was. Only a crossing can really change the tangle. This rests on a published theorem about braids, which is taken on trust (Dynnikov's coordinates, in src/rope_law.stet).
 - A pull leaves no loose loop, where two lines cross twice running with the same one on top and no third line crosses either of them in between. That covers any two such crossings that lie side by side in the picture.
 - Nor does a pull leave any crossing on a loose line, and it's never refused while there's one to clear. A line is loose if it ends in its boat's row and is on top of all that it crosses, or beneath, and no line from above that row crosses one from below.
-- If you cross a line, come straight back on the same side and pull, you have no more crossings than before. If you walk back a tight tangle's latest crossings, latest first, a pull removes exactly those.
+- A trip across any number of lines and straight back on the same sides, with no pull on the way, counts for nothing. The next pull leaves exactly the tangle that it would have left without the trip, whatever you did before it or after.
+- However your moves are mixed, a pull leaves no more crossings than you'd get by taking out loose loops one after another, in any order.
+- If you walk back a tight tangle's latest crossings, latest first, a pull removes exactly those.
 
 **Puzzles**
 - Every seed gives a puzzle on every beach, and making it ends without a panic. Its tangle is tight, has every line crossed, and is at most 14 crossings wide.

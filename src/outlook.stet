@@ -3,14 +3,15 @@
 // An outlook is the part of a beach that a way back depends on. Every way back is a way through the
 // outlooks, and of two fishers with the same outlook, the earlier can do all that the later can.
 import ./beach { Beach, Tide, follows }
+import ./loop_law { left_to_undo, undone_at }
 import ./moorings { Move }
-import ./tangle { Crossing, Gap, after_pull, after_tug, after_tug_with, max_lines }
-import ./way_law { Way, is_step_back, is_way_back, left_to_undo, undone_at }
+import ./slack { is_tight }
+import ./tangle { Crossing, Gap, after_tugs, max_lines }
+import ./way_law { Way, is_step_back, is_way_back }
 
 // No row from `crossed_rows` on down has a crossing.
 pub spec data Outlook {
   to_undo: List<Crossing>,
-  tugged: List<Crossing>,
   can_pull: Bool,
   crossed_rows: Int,
   is_coiled: List<Bool>,
@@ -28,8 +29,7 @@ pub spec fn rows_crossed(crossings: [Crossing]) -> Int {
 spec fn outlook_over(crossings: [Crossing], is_coiled: [Bool], fisher: Int) -> Outlook {
   Outlook {
     to_undo: left_to_undo(crossings),
-    tugged: after_tug(crossings),
-    can_pull: after_tug(crossings).size < crossings.size,
+    can_pull: not is_tight(crossings),
     crossed_rows: rows_crossed(crossings),
     is_coiled,
     fisher,
@@ -73,17 +73,15 @@ spec fn Outlook.moved(self, move: Move) -> Outlook? {
       }
 
       at = undone_at(@to_undo, added) else return none
-      tugged = after_tug_with(@tugged, added)
       Outlook {
         ..self,
         to_undo: @to_undo.without(at),
-        tugged,
-        can_pull: @can_pull or tugged.size <= @tugged.size,
+        can_pull: true,
         crossed_rows: max(@crossed_rows, added.gap + 2),
         fisher: row,
       }
     }
-    :pull => if @can_pull { outlook_over(after_pull(@tugged), @is_coiled, @fisher) } else { none }
+    :pull => if @can_pull { outlook_over(after_tugs(@to_undo), @is_coiled, @fisher) } else { none }
     :coil => {
       is_lowest = every row in @fisher + 1..@is_coiled.size { not @has_line_in(row) }
       if not @has_line_in(@fisher) or not is_lowest or @crossed_rows > @fisher { return none }
@@ -127,6 +125,10 @@ pub proof fn outlook_follows(before: Beach, move: Move, after: Beach) {
   } else {
     outlook_of(before).after(move, before.minute, before.tide)
       == if after.outcome() is :adrift(_) { none } else { outlook_of(after) }
+  }
+
+  if move is :cross(_, _) and after.moorings.crossings.last() is some(added) {
+    loop_law.undoing_leaves_the_rest(before.moorings.crossings, added)
   }
 }
 
@@ -257,6 +259,19 @@ proof fn earlier_keeps_up(
       and unchased.after(:walk(:up), early + 1, tide) == next)
 }
 
+proof fn move_finishes(
+  from: Outlook,
+  move: Move,
+  minute: Int,
+  tide: Tide,
+  finish: Int,
+  steps: Int,
+) {
+  require from.after(move, minute, tide) is some(next)
+    and next.finishes(minute + 1, tide, finish, steps - from.steps_to(move, next))
+  claim from.finishes(minute, tide, finish, steps)
+}
+
 proof fn earlier_finishes(
   from: Outlook,
   early: Int,
@@ -283,7 +298,8 @@ proof fn earlier_finishes(
         earlier_finishes(next, early + 1, late + 1, tide, finish, left)
       } else if from.moved(move) is some(unchased) {
         earlier_finishes(next, early + 2, late + 1, tide, finish, left)
-        prove unchased.finishes(early + 1, tide, finish, steps - 1)
+        move_finishes(unchased, :walk(:up), early + 1, tide, finish, steps - 1)
+        move_finishes(from, move, early, tide, finish, steps)
       }
     }
   }

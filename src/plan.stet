@@ -4,10 +4,11 @@
 // up. Read from its end, it says how the lines have to lie before each move. The storm shows that
 // it leaves them so, and the lemmas here show that the real beach then goes along with the plan.
 import ./beach { Beach, follows, minutes_for, saves }
+import ./loop_law
 import ./moorings { Moorings, Move, lines_follow }
 import ./slack { gives_way, is_tight, is_walked_back }
 import ./tangle { Crossing, max_lines }
-import ./way_law { is_step_back, left_to_undo }
+import ./way_law { is_step_back }
 
 // Whether there have to be crossings that were walked back and not yet pulled out. A pull needs
 // some, and a coil needs there to be none.
@@ -139,19 +140,7 @@ pub proof fn steps_back(before: Beach, moves: [Move], after: Beach) {
 
   keeps_winning(before, moves)
   if stage_for(moves) is some(stage) {
-    rest_is_left_to_undo(before.moorings.crossings, walked_back(before.moorings, stage))
-  }
-}
-
-proof fn rest_is_left_to_undo(crossings: [Crossing], count: Int) {
-  require is_walked_back(crossings, count)
-  claim left_to_undo(crossings) == crossings[..crossings.size - 2 * count]
-  decreases crossings.size
-
-  if crossings.last() is some(last) {
-    spec earlier = crossings[..crossings.size - 1]
-    rest_is_left_to_undo(earlier, max(count - 1, 0))
-    if count == 0 { slack.loop_cancels(earlier, last) }
+    loop_law.rest_is_left_to_undo(before.moorings.crossings, walked_back(before.moorings, stage))
   }
 }
 

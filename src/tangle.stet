@@ -2,6 +2,8 @@
 //
 // Lines lie along the rows of the beach, with row 0 at the top. Each is tied to a boat on the left,
 // and has a free end on the right. A tangle is the list of their crossings, from the boats outward.
+import ./loop_law { left_to_undo }
+import ./loops
 import ./rope_law { at_ends, past }
 import ./slack {
   are_opposite, cancels, gives_way, has_loose_line, has_loose_loop, is_tight, is_walked_back,
@@ -47,33 +49,17 @@ pub spec fn uses_gap(crossings: [Crossing], gap: Int) -> Bool {
   any crossing in crossings { crossing.gap == gap }
 }
 
-// These three say that what a pull leaves depends only on what its first tug does, and that a tug
-// goes a crossing at a time. They say nothing about which crossings go.
-pub spec fn after_pull(crossings: [Crossing]) -> [Crossing] {
-  claim after_tug(result) == result
-  decreases crossings.size
+// This says that what a pull leaves depends only on the crossings that are left to undo. It says
+// nothing about which of those go.
+pub spec fn after_pull(crossings: [Crossing]) -> [Crossing] { after_tugs(left_to_undo(crossings)) }
 
-  tighter = after_tug(crossings)
-  if tighter.size < crossings.size { after_pull(tighter) } else { crossings }
-}
-
-pub spec fn after_tug(crossings: [Crossing]) -> [Crossing] {
-  claim result == crossings or result.size < crossings.size
-  claim if is_tight(crossings) { result == crossings }
-
-  last = crossings.last() else return []
-  after_tug_with(after_tug(crossings[..crossings.size - 1]), last)
-}
-
-pub spec fn after_tug_with(tight: [Crossing], added: Crossing) -> [Crossing] {
+pub spec fn after_tugs(to_undo: [Crossing]) -> [Crossing] {
   opaque
 
-  claim result == tight + [added] or (result.size < tight.size and gives_way(tight, added))
-
-  if tight.size <= 1 << 48 and tugged_with(tight, added) returns _ {
-    tugged_with(tight, added)
+  if to_undo.size <= 1 << 48 and tugged_tight(to_undo) returns _ {
+    tugged_tight(to_undo)
   } else {
-    tight + [added]
+    to_undo
   }
 }
 
@@ -95,19 +81,29 @@ pub fn tightened(crossings: [Crossing]) -> List<Crossing> {
   // Crossings that were walked back all go, and the rest stay just as they were.
   claim every count: Size {
     if is_walked_back(crossings, count) { result == crossings[..crossings.size - 2 * count] }
+  } by {
+    loop_law.rest_is_left_to_undo(crossings, count)
   }
 
   claim terminates
 
+  // What was walked back has to go before anything slides. A tug could redraw the way out of a
+  // trip, and the way back would then no longer undo it.
+  proof if is_tight(crossings) { loop_law.rest_is_left_to_undo(crossings, 0) }
+  tugged_tight(loops.not_undone(crossings))
+}
+
+// Tugs until nothing more slides.
+pub fn tugged_tight(crossings: [Crossing]) -> List<Crossing> {
+  claim at_ends(result) == at_ends(crossings) and is_tight(result)
+  claim if is_tight(crossings) { result == crossings } else { result.size <= crossings.size - 2 }
+  claim every gap: Gap {
+    if uses_gap(result, gap) { uses_gap(crossings, gap) }
+  }
+
   var tight = copy crossings
   loop {
-    invariant tight == crossings
-      or (not is_tight(crossings) and tight.size <= crossings.size - 2 and every count: Size {
-        if is_walked_back(crossings, count) {
-          tight == crossings[..crossings.size - 2 * count] and is_tight(tight)
-        }
-      })
-
+    invariant tight == crossings or (not is_tight(crossings) and tight.size <= crossings.size - 2)
     decreases tight.size
 
     // Crossings that slide free can loosen others that were already passed, so go over them again.
@@ -118,19 +114,9 @@ pub fn tightened(crossings: [Crossing]) -> List<Crossing> {
 }
 
 // Tries once to cancel each crossing against those that are nearer the boats.
-pub fn tugged(crossings: [Crossing]) -> List<Crossing> {
+fn tugged(crossings: [Crossing]) -> List<Crossing> {
   claim at_ends(result) == at_ends(crossings)
-  claim result == after_tug(crossings)
   claim if is_tight(crossings) { result == crossings } else { result.size <= crossings.size - 2 }
-  claim every count: Size {
-    if is_walked_back(crossings, count) {
-      result == crossings[..crossings.size - 2 * count] and is_tight(result)
-    }
-  } by {
-    // What's left is the inner part of a tight tangle, so the next tug won't change it.
-    slack.tight_all_along(crossings[..crossings.size - count], crossings.size - 2 * count)
-  }
-
   claim every gap: Gap {
     if uses_gap(result, gap) { uses_gap(crossings, gap) }
   }
@@ -139,36 +125,17 @@ pub fn tugged(crossings: [Crossing]) -> List<Crossing> {
   for at, crossing in crossings {
     // What's been tugged so far is the same rope as the crossings that it came from.
     invariant at_ends(tight) == at_ends(crossings[..at])
-    invariant tight == after_tug(crossings[..at])
-
-    // It grows as far as where the fisher turned back, and then shrinks a crossing at a time.
-    invariant every count: Size {
-      if is_walked_back(crossings, count) {
-        tight == crossings[..min(at, 2 * (crossings.size - count) - at)]
-      }
+    invariant if is_tight(crossings[..at]) {
+      tight == crossings[..at]
+    } else {
+      tight.size <= at - 2
     }
 
-    prove every count: Size {
-      if is_walked_back(crossings, count) {
-        gives_way(tight, crossing) == (at >= crossings.size - count)
-      }
-    } by {
-      slack.tight_all_along(
-        crossings[..crossings.size - count],
-        min(at + 1, crossings.size - count),
-      )
-    }
-
-    tight = tugged_with(tight, crossing)
+    shorter = canceled_by(tight, crossing) else stretch.shortened(tight, crossing)
+    tight = shorter else tight + [crossing]
   }
 
   tight
-}
-
-// Takes a tug one crossing further. `tight` is what it has made of those nearer the boats.
-pub fn tugged_with(tight: [Crossing], added: Crossing) -> List<Crossing> {
-  shorter = canceled_by(tight, added) else stretch.shortened(tight, added)
-  shorter else tight + [added]
 }
 
 // Slides `added` from the free ends toward the boats, in search of a crossing that it cancels.
@@ -185,10 +152,6 @@ pub fn canceled_by(crossings: [Crossing], added: Crossing) -> List<Crossing>? {
   }
 
   claim (result is not none) == cancels(crossings, added)
-  claim if crossings.last() is some(end) and are_opposite(end, added) {
-    result is some(rest) and rest == crossings[..crossings.size - 1]
-  }
-
   decreases crossings.size
 
   last = crossings.last() else return none

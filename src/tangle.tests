@@ -217,6 +217,11 @@ test "a trip out and straight back never changes what a pull leaves" {
   }
 }
 
+test "nor does one that undoes a crossing and makes it again, behind a distant one" {
+  direct = crossings_of("0v 1v 2v 1v 1v 0^ 2^")
+  expect tightened(direct + crossings_of("0v 0^")) == tightened(direct)
+}
+
 // Takes out loose loops in a random order, until none is left.
 fn unlooped(crossings: [Crossing], edit rng: random.Rng) -> List<Crossing> {
   var loops = List<(Int, Int)>()

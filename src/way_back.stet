@@ -3,10 +3,13 @@
 // It plays every way back at once on copies of the real beach, a minute at a time, so the first to
 // save the beach is a best way.
 import ./beach { Beach, Tide, minutes_for, saves }
+import ./loop_law { left_to_undo }
+import ./loops { not_undone, undone_by }
 import ./moorings { Move }
 import ./outlook { Outlook, Sweep, outlook_of }
-import ./tangle { Crossing, Row, after_tug }
-import ./way_law { has_way_back, is_best_way, leads_to, left_to_undo, undone_at }
+import ./slack { is_tight }
+import ./tangle { Crossing, Row }
+import ./way_law { has_way_back, is_best_way, leads_to }
 
 // The moves that take time. Among ways that are equally quick, he prefers them in this order.
 const timed_moves: [Move] = [
@@ -21,17 +24,15 @@ const timed_moves: [Move] = [
 ]
 
 // The start of a way back, and the beach that it has reached. `to_undo` has the crossings that
-// haven't been walked back, and `tugged` is what the first tug of a pull would leave.
-type Trail { moves: List<Move>, beach: Beach, to_undo: List<Crossing>, tugged: List<Crossing> }
+// haven't been walked back.
+type Trail { moves: List<Move>, beach: Beach, to_undo: List<Crossing>, can_pull: Bool }
   claim @to_undo == left_to_undo(@beach.moorings.crossings)
-  claim @tugged == after_tug(@beach.moorings.crossings)
+  claim @can_pull == not is_tight(@beach.moorings.crossings)
 
 // All that decides how a trail can go on, apart from the time. It leaves out the order in which
-// crossings were undone, which is what keeps the search small. A pull can free or shift crossings
-// that weren't undone, so `tugged` doesn't follow from `to_undo`.
+// crossings were undone, which is what keeps the search small.
 data Position {
   to_undo: List<Crossing>,
-  tugged: List<Crossing>,
   can_pull: Bool,
   crossed_rows: Int,
   is_coiled: List<Bool>,
@@ -237,31 +238,8 @@ fn Trail.new(start: Beach) -> Trail {
     moves: [],
     beach: start,
     to_undo: not_undone(crossings),
-    tugged: tangle.tugged(crossings),
+    can_pull: tangle.tightened(crossings).size < crossings.size,
   }
-}
-
-fn not_undone(crossings: [Crossing]) -> List<Crossing> {
-  claim result == left_to_undo(crossings)
-
-  var to_undo = List<Crossing>()
-  for crossing in crossings {
-    if undone_by(to_undo, crossing) is some(at) {
-      to_undo.remove(at)
-    } else {
-      to_undo.push(crossing)
-    }
-  }
-
-  to_undo
-}
-
-// Finds the crossing that `added` walks back, which has to be the outermost on both of its rows.
-fn undone_by(to_undo: [Crossing], added: Crossing) -> Int? {
-  claim result == undone_at(to_undo, added)
-
-  at = try to_undo.find_last_where(crossing => not tangle.are_apart(crossing.gap, added.gap))
-  if to_undo[at].gap == added.gap and to_undo[at].top != added.top { at } else { none }
 }
 
 fn Trail.continuations(self, water: Water) -> List<Trail> {
@@ -318,10 +296,11 @@ fn Trail.extended(take self, move: Move) -> Trail? {
   if move is :cross(_, _) {
     added = crossings[crossings.size - 1]
     @to_undo.remove(try undone_by(@to_undo, added))
-    @tugged = tangle.tugged_with(@tugged, added)
+    @can_pull = true
+    proof loop_law.undoing_leaves_the_rest(crossings[..crossings.size - 1], added)
   }
 
-  if move is :pull { (@to_undo, @tugged) = (not_undone(crossings), crossings) }
+  if move is :pull { (@to_undo, @can_pull) = (not_undone(crossings), false) }
   self
 }
 
@@ -331,8 +310,7 @@ fn Trail.position(self) -> Position {
   ropes = @beach.moorings
   Position {
     to_undo: @to_undo,
-    tugged: @tugged,
-    can_pull: @tugged.size < ropes.crossings.size,
+    can_pull: @can_pull,
     crossed_rows: ropes.crossings.map(crossing => crossing.gap + 2).max() else 0,
     is_coiled: ropes.is_coiled,
     fisher: ropes.fisher,
@@ -342,7 +320,6 @@ fn Trail.position(self) -> Position {
 spec fn Position.outlook(self) -> Outlook {
   Outlook {
     to_undo: @to_undo,
-    tugged: @tugged,
     can_pull: @can_pull,
     crossed_rows: @crossed_rows,
     is_coiled: @is_coiled,

@@ -1,23 +1,7 @@
 // What a way back is. Only claims use this.
 import ./beach { Beach, follows, saves }
+import ./loop_law { left_to_undo, undone_at }
 import ./moorings { Move }
-import ./slack { are_opposite, share_a_row }
-import ./tangle { Crossing }
-
-// Where the crossing is that `added` walks back, if it has none further out on either of its rows.
-pub spec fn undone_at(to_undo: [Crossing], added: Crossing) -> Int? {
-  at = to_undo.find_last_where(crossing => share_a_row(crossing, added)) else return none
-  if are_opposite(to_undo[at], added) { at } else { none }
-}
-
-// The crossings that haven't been walked back, with the player's mistakes among them.
-pub spec fn left_to_undo(crossings: [Crossing]) -> [Crossing] {
-  claim result.size <= crossings.size
-
-  last = crossings.last() else return []
-  left = left_to_undo(crossings[..crossings.size - 1])
-  if undone_at(left, last) is some(at) { left.without(at) } else { left + [last] }
-}
 
 // The game accepts the move, and a way back may make it. That coils the lines from the lowest up,
 // and crosses only to undo a crossing.
