@@ -14,7 +14,7 @@
 8. Watching the old fisher, or asking him for a hint, leaves my own work as it was.
 9. Wherever I am, if I do what each hint says, I save every boat, and after the first hint he never tells me to take back.
 10. He never tells me to take back while a way back is left.
-11. A seed has the same tangles on all three tides. Its ordinary and spring tides stay as they were before there was a middling one.
+11. A seed has the same tangles on all three tides. Those tangles and tides stay the same from one version of the game to the next.
 12. On the middling tide, no row floods sooner than on the spring tide, or later than on the ordinary one.
 
 ## Other rules

@@ -91,7 +91,7 @@ The proofs assume that the program doesn't run out of memory or stack. A pull re
 - The keys and the wording. Tests play whole beaches by reading each hint off the screen.
 - That the spring tide is the soonest one, by the rule in NOTES.md. On beaches of up to four lines, it's compared with a slow model that tries every tide.
 - How long the middling tide waits where halfway leaves no way back. It's compared with a slow model. In 70,000 tangles of beaches 6 to 8, no row waited more than 2 minutes.
-- That a seed's ordinary and spring tides are the ones that it has always had, for a few seeds.
+- That a seed's tangles and its three tides are the ones that it has always had, for ten seeds on each beach.
 - That a hint or a new beach comes within a second. The slowest that was found took under a fifth of one.
 - That the order of work matters on later beaches.
 - That a pull also slides loops past other lines and their hooks, that a line which is loose before a pull is clear after it, and that a pull never makes two lines cross more often.

@@ -26,6 +26,28 @@ test "a seed that a player has noted still gives the same beach" {
   expect start.tide.floods_at == [64, 62, 57, 47, 36, 25, 14]
 }
 
+// Folds the tangles and tides of a beach's first ten seeds into one number.
+fn fingerprint(level: Level) -> Int {
+  var numbers = List<Int>()
+  for seed in 0..10 {
+    made = puzzle(level, Seed(seed))
+    numbers += made.start.moorings.crossings.map(crossing => 2 * crossing.gap + Int(crossing.top))
+    for kind in TideKind.all {
+      numbers += made.on_tide(kind).start.tide.floods_at.map(minute => Int(minute))
+    }
+  }
+
+  var folded = 0
+  for number in numbers { folded = (folded * 131 + number) % 1_000_000_007 }
+  folded
+}
+
+test "seeds keep the tangles and the three tides that they've always had" {
+  set_time_limit(120s)
+  expect Level.all.map(level => fingerprint(level))
+    == [851482376, 181173375, 453114121, 182137463, 415432586, 403037902, 266395453, 230896920]
+}
+
 test "when every draw is too wide, a gentle storm blows instead" {
   var rng = random.new(7)  // Its first hurricane takes 17 columns.
   gentle = narrow_storm(:hurricane, 1, edit rng)
