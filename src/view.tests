@@ -460,3 +460,75 @@ test "a trip that's part of a longer walk counts for nothing in the pull" {
   expect app.beach.moorings.crossings == direct.beach.moorings.crossings
   expect app.beach.moorings.crossings.size == count
 }
+
+const beach_is_back = "Your beach is back"
+
+test "z brings back the beach that r, n or t left, and then takes back its moves" {
+  (key, seed, minutes) = each(("n", 2, [30, 26, 15]), ("r", 1, [23, 20, 12]), ("t", 1, [16, 14, 8]))
+  var app = App.new(:squall, 1)
+  _ = type_into(edit app, "j ju")
+  left = copy app.beach
+  expect minutes_shown(type_into(edit app, key)) == minutes and app.seed == Seed(seed)
+
+  screen = type_into(edit app, "z")
+  expect screen.contains("seed 1  minute 2") and minutes_shown(screen) == [21, 18, 10]
+  expect screen.contains(beach_is_back) and screen.contains("Carry Puffin's line up")
+  expect app.beach == left and app.tide_kind is :ordinary
+  expect left.moorings.crossings.size == 5 and left.moorings.fisher == 2
+
+  expect type_into(edit app, "z").contains("seed 1  minute 1")
+  expect type_into(edit app, "z").contains("seed 1  minute 0")
+  expect type_into(edit app, "z").contains("no move to take back")
+}
+
+test "the kept beach outlasts a fresh start at minute 0, and moves that are taken back" {
+  var app = App.new(:squall, 1)
+  expect type_into(edit app, "j junnj").contains("seed 3  minute 1")
+  expect type_into(edit app, "z").contains("seed 3  minute 0")
+  expect type_into(edit app, "z").contains("seed 1  minute 2")
+}
+
+test "only the latest beach that was left is kept" {
+  var app = App.new(:squall, 1)
+  expect type_into(edit app, "j jurjrz").contains("minute 1")
+  expect app.beach.moorings.crossings.size == 4
+  expect type_into(edit app, "z").contains("minute 0")
+  expect type_into(edit app, "z").contains("no move to take back")
+}
+
+test "nothing is kept after going on by Enter, or after n at minute 0" {
+  (level, keys, title) = each(
+    (Level.breeze, "jrj oupckc\r", "Beach 2 of 8"),
+    (Level.hurricane, "jr{winning_keys(App.new(:hurricane, 1))}\r", "seed 2"),
+    (Level.squall, "n", "seed 2"),
+  )
+
+  var app = App.new(level, 1)
+  screen = type_into(edit app, keys + "z")
+  expect screen.contains("no move to take back")
+  expect screen.contains(title) and screen.contains("minute 0")
+}
+
+test "the game says that a beach is back even if it was saved or lost" {
+  (keys, outcome) = each(
+    (winning_keys(App.new(:hurricane, 2)), "Every line is coiled, in 49 minutes!"),
+    ("jk".repeat(7), "line, and she's adrift."),
+  )
+
+  var app = App.new(:hurricane, 2)
+  screen = type_into(edit app, keys + each("r", "n", "t") + "z")
+  expect screen.lines()[20].contains(beach_is_back) and screen.lines()[20].ends_with(outcome)
+}
+
+test "a beach comes back with the fisher facing the same way, and with no hint" {
+  var app = App.new(:gale, 1)
+  screen = type_into(edit app, "jj khnh z")
+  expect screen.contains("seed 1  minute 2") and screen.contains("▲")
+  expect not screen.contains("old fisher")
+}
+
+test "a hint doesn't count on the kept beach" {
+  var app = App.new(:breeze, 1, :spring)
+  expect prompt_after(edit app, " ur oh").contains("Take back 1 minute,")
+  expect prompt_after(edit app, "zh").starts_with("The old fisher says: ")
+}
