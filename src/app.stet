@@ -278,6 +278,27 @@ pub fn App.new_storm(edit self) {
   self = App.new(@level, @seed +% 1, @tide_kind)
 }
 
+// However the player leaves a beach that they've worked on, taking back gives it back exactly.
+pub fn fresh_start_can_be_taken_back(start: App) -> Bool {
+  claim if start.beach.minute > 0 { result }
+
+  var restarted = copy start, renewed = copy start, switched = copy start
+  restarted.restart()
+  renewed.new_storm()
+  switched.switch_tide()
+  takes_back_to(restarted, start)
+    and takes_back_to(renewed, start)
+    and takes_back_to(switched, start)
+}
+
+fn takes_back_to(take app: App, start: App) -> Bool {
+  app.take_back()
+  (app.level, app.seed, app.tide_kind) == (start.level, start.seed, start.tide_kind)
+    and app.beach == start.beach
+    and app.past == start.past
+    and app.facing() == start.facing()
+}
+
 pub fn App.next_level(self) -> Level? { Level.all.get(Int(@level) + 1) }
 
 // Goes on from a beach that has been saved. After the last, there's always another hurricane.

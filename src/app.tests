@@ -1,29 +1,83 @@
+import random
+
 type Step =
   | play(Move)
   | take_back
+  | take_back_all
   | restart
+  | new_storm
+  | switch_tide
+  | win_and_go_on
   | ask_for_hint
   | start_replay
   | advance_replay
   | stop_replay
 
-test "the game agrees with a plain list of beaches" (level: Level, steps: List<Step>) {
-  var app = App.new(level, 1), now = copy app.beach, earlier = List<Beach>()
+// A beach as the player knows it, with the ones that taking back would give.
+data Work { level: Level, seed: Seed, tide: TideKind, now: Beach, earlier: List<Beach> }
+
+fn Work.new(level: Level, seed: Seed, tide: TideKind) -> Work {
+  Work { level, seed, tide, now: storm.puzzle(level, seed).on_tide(tide).start, earlier: [] }
+}
+
+type Model { work: Work, kept: Work? = none }
+
+fn Model.play(edit self, move: Move) {
+  before = copy @work.now
+  @work.now.play(move) catch _ { return }
+  if move is not :pick_up | :put_down { @work.earlier.push(before) }
+}
+
+fn Model.take_back(edit self) {
+  if @work.earlier.pop() is some(before) {
+    @work.now = before
+  } else if @kept.take() is some(kept) {
+    @work = kept
+  }
+}
+
+fn Model.start_afresh(edit self, seed: Seed, tide: TideKind) {
+  if @work.now.minute > 0 { @kept = @work }
+  @work = Work.new(@work.level, seed, tide)
+}
+
+fn check_against_model(level: Level, steps: [Step]) {
+  var app = App.new(level, 1), model = Model { work: Work.new(level, 1, :ordinary) }
   for step in steps {
+    (seed, tide) = (model.work.seed, model.work.tide)
     match step {
       :play(move) => {
         app.play(move)
-        before = copy now
-        now.play(move) catch _ {}
-        if now != before and move is not :pick_up | :put_down { earlier.push(before) }
+        model.play(move)
       }
       :take_back => {
         app.take_back()
-        now = earlier.pop() else now
+        model.take_back()
+      }
+      :take_back_all => for _ in 0..=app.beach.minute {
+        app.take_back()
+        model.take_back()
       }
       :restart => {
         app.restart()
-        (now, earlier) = (storm.puzzle(level, 1).start, [])
+        model.start_afresh(seed, tide)
+      }
+      :new_storm => {
+        app.new_storm()
+        model.start_afresh(seed + 1, tide)
+      }
+      :switch_tide => {
+        app.switch_tide()
+        model.start_afresh(seed, TideKind.all[(Int(tide) + 1) % 3])
+      }
+      :win_and_go_on => {
+        app.restart()
+        for move in copy app.puzzle.solution { app.play(move) }
+        app.go_on()
+        next = Level.all.get(Int(model.work.level) + 1)
+        model = Model {
+          work: Work.new(next else :hurricane, if next is none { seed + 1 } else { seed }, tide),
+        }
       }
       :ask_for_hint => app.ask_for_hint()
       :start_replay => app.start_replay()
@@ -31,7 +85,46 @@ test "the game agrees with a plain list of beaches" (level: Level, steps: List<S
       :stop_replay => app.stop_replay()
     }
 
-    expect app.beach == now
+    expect model.work == Work {
+      level: app.level,
+      seed: app.seed,
+      tide: app.tide_kind,
+      now: app.beach,
+      earlier: app.past,
+    }
+  }
+}
+
+test "the game agrees with a plain list of beaches, and one that's kept" (
+  level: Level,
+  steps: List<Step>,
+) {
+  set_time_limit(120s)  // Each fresh start on a late beach takes a search for its tide.
+  check_against_model(level, steps)
+}
+
+// Steps that are drawn evenly seldom leave a beach past minute 0 and then take back as far as it.
+test "and so when the player often starts afresh and takes back" {
+  choices: List<Step> = [
+    :play(:walk(:down)),
+    :play(:walk(:down)),
+    :play(:pick_up),
+    :play(:cross(:down, :under)),
+    :play(:cross(:up, :over)),
+    :play(:pull),
+    :take_back,
+    :take_back,
+    :take_back_all,
+    :restart,
+    :new_storm,
+    :switch_tide,
+    :win_and_go_on,
+    :ask_for_hint,
+  ]
+
+  var rng = random.new(1)
+  for _ in 0..100 {
+    check_against_model(:breeze, List.filled_by(25, _ => choices[rng.below(choices.size)]))
   }
 }
 
