@@ -10,7 +10,7 @@
 4. I can coil a line when it has no crossings left, and never before.
 5. Every tangle is made by moves that I could make, and reversing them saves every boat before the tide. The old fisher's best way, run backward, counts as those moves. So every tangle can be saved on all three tides, and the replay shows it.
 6. The tide climbs row by row, and takes a boat only when the time shown for its row has run out. A move that's refused costs me nothing.
-7. Taking back gives me exactly the beach that I had before my last move that took time.
+7. Past minute 0, taking back gives me exactly the beach that I had before my last move that took time. While a beach that I left by r, n or t is kept, z at minute 0 gives it back exactly.
 8. Watching the old fisher, or asking him for a hint, leaves my own work as it was.
 9. Wherever I am, if I do what each hint says, I save every boat, and after the first hint he never tells me to take back.
 10. He never tells me to take back while a way back is left.
@@ -34,7 +34,7 @@
 - On the middling tide, each row floods halfway between its ordinary and spring minutes, rounded down. If that leaves no way back, the rows are settled from the lowest up. Each gets the first minute from halfway on that leaves one, with the rows above it still on the ordinary tide.
 - t goes from ordinary to middling to spring, and back to ordinary. It starts the tangle afresh, and r, n and Enter keep the tide.
 - Saving a beach offers t for the next harder tide, if there is one.
-- A hint names the next move of a best way that takes time. If there's no way back, it gives the fewest minutes to take back to have one. On a saved beach it says that there's nothing left to do.
+- A hint names the next move of a best way that takes time. If there's no way back, it gives the fewest minutes to take back to have one, and never counts on the kept beach. On a saved beach it says that there's nothing left to do.
 - A hint takes the place of the prompt until the next move that takes time, taking back or fresh start. Picking up, putting down, turning with an end in hand, a move that's refused, the help and the replay don't clear it.
 - On a middling or spring tide, the title says so in place of the game's name.
 
@@ -45,7 +45,8 @@
 - After a crossing the fisher keeps facing the same way, unless there's only a line to cross on the other side.
 - Every tangle starts tight, with every line crossed, and shows whole in 80 columns. The picture widens as the tangle does, and then draws it more tightly. Only when the terminal has no more room, which is past 14 crossings in 80 columns, is the part nearest the boats hidden behind `┄`.
 - Taking back also undoes any picking up or putting down since that move.
-- Restarting, switching tides and getting a new tangle don't ask first, and can't be taken back.
+- Restarting, switching tides and getting a new tangle don't ask first.
+- A beach is kept even if it's saved or lost. It comes back with the fisher facing the same way, and with no hint showing. On a saved one, the words that say it's back take the place of the verdict.
 - While the old fisher plays, s or Escape goes back and q quits. The game's other keys do nothing.
 - In a terminal that's too small for the beach, the game says so and takes no key but q.
 - The help opens by itself when the game starts on the first beach.

@@ -23,7 +23,7 @@ It needs a UTF-8 terminal of 80 by 24.
 | o, u | Step over or duck under the next line | 1 |
 | p | Pull every line tight | 1 |
 | c | Coil the line in your row | 1 |
-| z, or Backspace | Take back a minute | |
+| z, or Backspace | Take back a minute. At minute 0, bring back the beach that you left | |
 | r, n | Restart this tangle, or get a new one | |
 | t | Go to the next tide, and start this tangle afresh | |
 | h | Ask the old fisher for a hint | |
@@ -32,6 +32,8 @@ It needs a UTF-8 terminal of 80 by 24.
 | ?, q | Help, quit | |
 
 Time passes only when you move, and each row shows how much it has left. On later beaches, free the lowest boat first, and undo several crossings for each pull.
+
+If r, n or t leaves a beach that's past minute 0, the game keeps it, and z at minute 0 brings it back with every move that you could take back. Only the latest is kept, until you bring it back or go on by Enter.
 
 ## The old fisher and the tides
 The old fisher coils the lines from the lowest up, and crosses only to undo a crossing that has none left to undo further out on its rows. Saving the beach like that is a *way back*, and his *best way* is one that finishes soonest. The replay plays it from minute 0, and your time is compared with it.
@@ -79,10 +81,12 @@ The old fisher looks only for a way back (src/way_law.stet). You have moves that
 
 **Taking back and the replay**
 - Taking back gives exactly the beach from before the last move that took time, and can be repeated back to minute 0. Restarting gives the same puzzle from its start.
-- Your beach changes only by a legal move, by taking back, or by starting a beach afresh. Opening and closing the help leave it alone.
+- Restarting, a new tangle and switching tides keep the beach that they leave, if it's past minute 0. Taking back at minute 0 then gives exactly that beach, with its seed, its tide and its moves to take back, and it's no longer kept.
+- A kept beach stays as it is until it's brought back, a later one is kept in its place, or you go on from a saved beach, which forgets it.
+- Your beach changes only by a legal move, by taking back, by bringing back the kept one, or by starting a beach afresh. Opening and closing the help leave it alone.
 - Going on does nothing until the beach is saved, and then starts the next beach. After the eighth, you stay on the eighth.
 - Restarting, a new tangle and going on keep the tide. Switching tides starts the same beach and seed afresh on the next: ordinary, middling, spring, and ordinary again.
-- The replay ends with every boat saved. Nothing that's typed while it runs changes your beach or the moves that you can take back.
+- The replay ends with every boat saved. Nothing that's typed while it runs changes your beach, the moves that you can take back or the kept beach.
 
 The proofs assume that the program doesn't run out of memory or stack. A pull recurses about once for each crossing, and a minute adds at most one.
 

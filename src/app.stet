@@ -7,7 +7,12 @@ import ./storm { Level, Puzzle, Seed }
 import ./tangle { Heading, Pass, Row }
 
 // What the last thing that the player did came to, if that isn't plain from the picture.
-pub type News = refused(Refusal) | slid_free(Size) | coiled(Row) | nothing_to_take_back
+pub type News =
+  | refused(Refusal)
+  | slid_free(Size)
+  | coiled(Row)
+  | nothing_to_take_back
+  | brought_back
 
 // The old fisher's best way, being shown on a beach apart from the player's.
 pub data Replay { beach: Beach, moves_made: Size }
@@ -25,6 +30,8 @@ pub type App {
   heading: Heading = :down,
   // The beach before each move that took time, so the tide limits how many there are.
   past: List<Beach> = [],
+  // The game as it stood when the player last started afresh from past minute 0.
+  kept: Box<App>? = none,
 }
   claim @puzzle == storm.puzzle(@level, @seed).on_tide(@tide_kind)
   // There's a beach to go back to for every minute that has passed, and the tide never changes.
@@ -32,6 +39,8 @@ pub type App {
   claim every minute, earlier in @past {
     earlier.minute == minute and earlier.tide == @beach.tide and earlier.outcome() is :unfinished
   }
+  // Only one beach is kept.
+  claim if @kept is some(kept) { kept.kept is none }
   // A hint that's showing is right for the position as it is now.
   claim if @hint is some(shown) { shown.is_right_for(@beach, @past) }
   // What's left of the solution wins the replay's beach.
@@ -39,12 +48,14 @@ pub type App {
     replay.moves_made <= @puzzle.solution.size
       and saves(replay.beach, @puzzle.solution[replay.moves_made..])
   }
-  // Whatever the player does, their beach changes only by a legal move, by taking back or by
-  // starting afresh.
+  // Whatever the player does, their beach changes only by a legal move, by taking back, by bringing
+  // back the kept one or by starting afresh. Only a beach that's saved can be left and not kept.
   claim every method {
     has_same_work(old self, self)
       or is_taken_back(old self, self)
-      or is_fresh(self)
+      or is_brought_back(old self, self)
+      or is_left(old self, self)
+      or is_gone_on(old self, self)
       or any move: Move { is_played(old self, move, self) }
   }
 
@@ -56,21 +67,55 @@ spec fn has_same_puzzle(before: App, after: App) -> Bool {
 }
 
 // The player has the same beach, and the same moves to take back.
-pub spec fn has_same_work(before: App, after: App) -> Bool {
+spec fn has_same_beach(before: App, after: App) -> Bool {
   has_same_puzzle(before, after) and after.beach == before.beach and after.past == before.past
+}
+
+pub spec fn has_same_work(before: App, after: App) -> Bool {
+  has_same_beach(before, after) and after.kept == before.kept
 }
 
 // The move was made if it's legal, and otherwise it cost nothing.
 spec fn is_played(before: App, move: Move, after: App) -> Bool {
   if not before.beach.allows(move) { return has_same_work(before, after) }
   has_same_puzzle(before, after)
+    and after.kept == before.kept
     and follows(before.beach, move, after.beach)
     and after.past
       == if move is :pick_up | :put_down { before.past } else { before.past + [before.beach] }
 }
 
 spec fn is_taken_back(before: App, after: App) -> Bool {
-  has_same_puzzle(before, after) and before.past == after.past + [after.beach]
+  has_same_puzzle(before, after)
+    and before.past == after.past + [after.beach]
+    and after.kept == before.kept
+}
+
+// `later` has the beach just as `left` had it, down to the way that the fisher faces.
+spec fn is_as_left(left: App, later: App) -> Bool {
+  has_same_beach(left, later) and later.heading == left.heading
+}
+
+spec fn is_brought_back(before: App, after: App) -> Bool {
+  before.beach.minute == 0
+    and before.kept is some(kept)
+    and is_as_left(kept.value, after)
+    and after.kept is none
+    and after.news == :brought_back
+}
+
+// The player has started afresh, and the beach that they left is kept if it was past minute 0.
+spec fn is_left(before: App, after: App) -> Bool {
+  is_fresh(after)
+    and if before.beach.minute > 0 {
+      after.kept is some(kept) and is_as_left(before, kept.value)
+    } else {
+      after.kept == before.kept
+    }
+}
+
+spec fn is_gone_on(before: App, after: App) -> Bool {
+  before.beach.outcome() is :saved and is_fresh(after) and after.kept is none
 }
 
 spec fn is_fresh(app: App) -> Bool {
@@ -79,7 +124,7 @@ spec fn is_fresh(app: App) -> Bool {
 
 pub fn App.new(level: Level, seed: Seed, tide_kind: TideKind = :ordinary) -> App {
   claim result.level == level and result.seed == seed and result.tide_kind == tide_kind
-  claim is_fresh(result)
+  claim is_fresh(result) and result.kept is none
 
   // A seed has the same tangle on every tide.
   claim result.beach.moorings == storm.puzzle(level, seed).start.moorings
@@ -168,10 +213,12 @@ pub fn App.play(edit self, move: Move) {
   }
 }
 
-// Turns the clock back by one minute.
+// Turns the clock back by one minute. At minute 0, it brings back the kept beach.
 pub fn App.take_back(edit self) {
   claim if (old @beach).minute > 0 {
     is_taken_back(old self, self)
+  } else if old @kept is not none {
+    is_brought_back(old self, self)
   } else {
     has_same_work(old self, self)
   }
@@ -179,6 +226,8 @@ pub fn App.take_back(edit self) {
   @news = none
   if @past.pop() is some(earlier) {
     (@beach, @hint) = (earlier, none)
+  } else if @kept.take() is some(kept) {
+    self = App { ..kept.value, news: :brought_back, hint: none }
   } else {
     @news = :nothing_to_take_back
   }
@@ -254,10 +303,20 @@ fn make_hinted_move(edit app: App, move: Move) {
   app.play(move)
 }
 
-pub fn App.restart(edit self) {
-  claim has_same_puzzle(old self, self) and is_fresh(self)
+// Leaves this beach for a fresh one of the same size, and keeps it if it's past minute 0.
+fn App.start_afresh(edit self, seed: Seed, tide_kind: TideKind) {
+  claim @level == old @level and @seed == seed and @tide_kind == tide_kind
+  claim is_left(old self, self)
 
-  self = App.new(@level, @seed, @tide_kind)
+  var kept = @kept.take()
+  if @beach.minute > 0 { kept = Box.of(self) }
+  self = App { ..App.new(@level, seed, tide_kind), kept }
+}
+
+pub fn App.restart(edit self) {
+  claim has_same_puzzle(old self, self) and is_left(old self, self)
+
+  @start_afresh(@seed, @tide_kind)
 }
 
 // Starts the same tangle afresh on the next tide.
@@ -266,16 +325,16 @@ pub fn App.switch_tide(edit self) {
   claim (old @tide_kind, @tide_kind) is (:ordinary, :middling)
     | (:middling, :spring)
     | (:spring, :ordinary)
-  claim is_fresh(self)
+  claim is_left(old self, self)
 
-  self = App.new(@level, @seed, TideKind.all.get(Int(@tide_kind) + 1) else :ordinary)
+  @start_afresh(@seed, TideKind.all.get(Int(@tide_kind) + 1) else :ordinary)
 }
 
 pub fn App.new_storm(edit self) {
   claim @level == old @level and @seed != old @seed and @tide_kind == old @tide_kind
-  claim is_fresh(self)
+  claim is_left(old self, self)
 
-  self = App.new(@level, @seed +% 1, @tide_kind)
+  @start_afresh(@seed +% 1, @tide_kind)
 }
 
 // However the player leaves a beach that they've worked on, taking back gives it back exactly.
@@ -305,13 +364,14 @@ pub fn App.next_level(self) -> Level? { Level.all.get(Int(@level) + 1) }
 pub fn App.go_on(edit self) {
   claim @tide_kind == old @tide_kind
   claim if (old @beach).outcome() is :saved {
-    Int(@level) == min(Int(old @level) + 1, Level.all.size - 1) and is_fresh(self)
+    Int(@level) == min(Int(old @level) + 1, Level.all.size - 1) and is_gone_on(old self, self)
   } else {
     self == old self
   }
 
   if @beach.outcome() is not :saved { return }
   if @next_level() is some(level) { self = App.new(level, @seed, @tide_kind) } else { @new_storm() }
+  @kept = none
 }
 
 pub fn App.start_replay(edit self) {

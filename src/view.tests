@@ -95,7 +95,7 @@ test "z takes back a minute at a time, even the one that lost a boat" {
 test "r brings back the same tangle, and n another" {
   var app = App.new(:hurricane, each(1, Seed.max_value()))
   start = copy app.beach
-  _ = type_into(edit app, " ooprz")
+  _ = type_into(edit app, " oopr")
   expect app.beach == start
   _ = type_into(edit app, "n")
   expect app.beach != start and app.level is :hurricane
@@ -200,12 +200,12 @@ test "t goes from ordinary to middling to spring and back, on the same tangle" {
   ropes = copy app.beach.moorings
   expect minutes_shown(type_into(edit app, "")) == [26, 22]
 
-  screen = type_into(edit app, "jtz")
+  screen = type_into(edit app, "jt")
   expect minutes_shown(screen) == [16, 13] and app.beach.moorings == ropes
   expect screen.contains("Middling tide") and screen.contains("minute 0")
-  expect screen.contains("no move to take back")
   expect minutes_shown(type_into(edit app, "t")) == [6, 5]
   expect minutes_shown(type_into(edit app, "t")) == [26, 22]
+  expect minutes_shown(type_into(edit app, "z")) == [25, 21]
 }
 
 test "t twice starts the same tangle on the spring tide, and Enter keeps to it" {
@@ -213,10 +213,9 @@ test "t twice starts the same tangle on the spring tide, and Enter keeps to it" 
   ropes = copy app.beach.moorings
   expect minutes_shown(type_into(edit app, "")) == [26, 22]
 
-  var screen = type_into(edit app, "jtjtz")
+  var screen = type_into(edit app, "jtjt")
   expect minutes_shown(screen) == [6, 5] and app.beach.moorings == ropes
   expect screen.contains("Spring tide") and screen.contains("minute 0")
-  expect screen.contains("no move to take back")
 
   screen = type_into(edit app, " uop jc")
   expect screen.contains("Petrel's line is coiled") and screen.contains("minute 5")

@@ -31,15 +31,24 @@ fn news_text(news: News) -> Text {
     :slid_free(count) => "You haul, and {count} crossings slide free."
     :coiled(row) => "{Boat.in_row(row).title}'s line is coiled and aboard."
     :nothing_to_take_back => "There's no move to take back."
+    :brought_back => "Your beach is back, as you left it."
   }
 }
 
 // Says what has just happened.
 pub fn report(app: App) -> Text {
   if app.replay is not none { return "The old fisher {narration(app.next_in_replay())}." }
+
+  // A beach can be brought back saved or lost. There's then no room for the verdict as well.
+  is_back = app.news is :brought_back
+  opening = if is_back { "Your beach is back. " } else { "" }
   match app.beach.outcome() {
-    :saved => "Every line is coiled, in {app.beach.minute} minutes! {verdict(app)}"
-    :adrift(row) => "The tide has reached {Boat.in_row(row).title}'s line, and she's adrift."
+    :saved => {
+      coiled = "{opening}Every line is coiled, in {app.beach.minute} minutes!"
+      if is_back { coiled } else { "{coiled} {verdict(app)}" }
+    }
+    :adrift(row) =>
+      "{opening}The tide has reached {Boat.in_row(row).title}'s line, and she's adrift."
     :unfinished => if app.news is some(news) { news_text(news) } else { "" }
   }
 }
