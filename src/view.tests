@@ -531,3 +531,15 @@ test "a hint doesn't count on the kept beach" {
   expect prompt_after(edit app, " ur oh").contains("Take back 1 minute,")
   expect prompt_after(edit app, "zh").starts_with("The old fisher says: ")
 }
+
+test "winning on a spring tide leaves the fisher just above the water, and so does the replay" {
+  var app = App.new(:breeze, 1, :spring)
+  won = type_into(edit app, "j kojupcc")
+  expect won.contains("Every line is coiled, in 6 minutes!")
+  for screen in [won, watch_replay(edit app)] {
+    lines = screen.lines()
+    expect screen.count("(@)") == 2
+    expect lines.find_where(line => line.contains("☺")) is some(y)
+      and lines.find_where(line => line.contains("~")) == y + 1
+  }
+}
