@@ -1,3 +1,4 @@
+import random
 import ./beach { Tide }
 import ./moorings { Moorings, Move }
 import ./storm { Level, Seed }
@@ -32,6 +33,31 @@ test "the sea covers a row just when its time runs out" {
 
   text = painted(after(moves), (40, 9))
   expect line_of("Eider", text).contains("(@)") and line_of("Petrel", text).contains("lost")
+}
+
+// Walks and coils at random, in any order, under a tide that's close behind.
+test "until a boat is lost, the fisher is drawn in their row, or just above the water that covers it" {
+  rows = each(2..=tangle.max_lines)
+  moves: List<Move> = [:coil, :coil, :walk(:down), :walk(:down), :walk(:up)]
+  var rng = random.new(rows)
+  for _ in 0..60 {
+    var floods_at: List<Size> = [rows + rng.below(rows + 1)]
+    for _ in 1..rows { floods_at.insert(0, floods_at[0] + 1 + rng.below(2)) }
+    var played = Beach.new(Moorings.new(moorings.LineCount(rows)), Tide.new(floods_at))
+    while played.outcome() is :unfinished {
+      played.play(moves[rng.below(moves.size)]) catch _ { continue }
+      if played.outcome() is not :adrift(_) { check_fisher(played) }
+    }
+  }
+}
+
+fn check_fisher(beach: Beach) {
+  lines = painted(beach, (80, height_for(beach.moorings.rows()))).lines().map(line => "{line}")
+  y = lines.find_where(line => line.contains("☺")) else panic("the fisher isn't shown")
+  surf = lines.find_where(line => line.contains("~~~")) else panic("the surf isn't shown")
+  row = beach.moorings.fisher
+  expect y < surf
+  expect if beach.is_flooded(row) { y == surf - 1 } else { lines[y].contains(Boat.all[row].title) }
 }
 
 test "a new tangle shows whole in 80 columns" (level: Level, seed: Seed) {
