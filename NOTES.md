@@ -41,7 +41,7 @@
 ### The rest
 - A pull that would remove nothing is refused, so it costs no time.
 - An end can only be carried across another line, and not into a row whose line is coiled.
-- Nobody can walk into a flooded row. When the water reaches the fisher in an empty row, they step up one for free.
+- Nobody can walk into a flooded row. When the water reaches the fisher in an empty row, they step up one for free. On a saved beach they're on dry sand too, which is just above the water if their row has flooded, even the top one.
 - After a crossing the fisher keeps facing the same way, unless there's only a line to cross on the other side.
 - Every tangle starts tight, with every line crossed, and shows whole in 80 columns. The picture widens as the tangle does, and then draws it more tightly. Only when the terminal has no more room, which is past 14 crossings in 80 columns, is the part nearest the boats hidden behind `┄`.
 - Taking back also undoes any picking up or putting down since that move.

@@ -91,7 +91,7 @@ The old fisher looks only for a way back (src/way_law.stet). You have moves that
 The proofs assume that the program doesn't run out of memory or stack. A pull recurses about once for each crossing, and a minute adds at most one.
 
 ## What's only tested
-- The screen. Tests follow each line across the finished screen, and compare its overs, unders, color and countdown with the beach. They also check that a new tangle shows whole in 80 columns, and that none is cut while the terminal has room for it.
+- The screen. Tests follow each line across the finished screen, and compare its overs, unders, color and countdown with the beach. They also check that a new tangle shows whole in 80 columns, that none is cut while the terminal has room for it, and that the fisher is on dry sand until a boat is lost.
 - The keys and the wording. Tests play whole beaches by reading each hint off the screen.
 - That the spring tide is the soonest one, by the rule in NOTES.md. On beaches of up to four lines, it's compared with a slow model that tries every tide.
 - How long the middling tide waits where halfway leaves no way back. It's compared with a slow model. In 70,000 tangles of beaches 6 to 8, no row waited more than 2 minutes.

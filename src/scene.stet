@@ -158,8 +158,15 @@ fn paint_countdown(edit frame: Frame, scene: Scene, layout: Layout, row: Row) {
   put(edit frame, scene, layout, layout.ends() + 6, 2 * row, text.pad_start(4), color)
 }
 
+// The last coil can be made in the minute that its row floods, and the fisher then steps clear of
+// the water. From the top row that leads to row -1, on the dunes, which only the picture has.
+fn fisher_row(beach: Beach) -> Int {
+  row = beach.moorings.fisher
+  if beach.outcome() is :saved and beach.is_flooded(row) { row - 1 } else { row }
+}
+
 fn paint_fisher(edit frame: Frame, scene: Scene, layout: Layout) {
-  (x, down) = (layout.ends() + 3, 2 * scene.beach.moorings.fisher)
+  (x, down) = (layout.ends() + 3, 2 * fisher_row(scene.beach))
   oilskin = Style { color: :numbered(16), background: :numbered(220), bold: true }
   frame.put(x, layout.top + down, "☺ ", oilskin)
   if scene.facing is :up { put(edit frame, scene, layout, x, down - 1, "▲", 16) }
