@@ -543,3 +543,9 @@ test "winning on a spring tide leaves the fisher just above the water, and so do
       and lines.find_where(line => line.contains("~")) == y + 1
   }
 }
+
+test "the help on the middling tide is titled with the game's name, under the usual top line" {
+  var app = App.new(:squall, 1, :middling)
+  screen = type_into(edit app, "?")
+  expect screen.contains("╭ Over and Under ─") and screen.starts_with(" Middling tide  Beach 2")
+}
