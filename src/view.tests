@@ -549,3 +549,16 @@ test "the help on the middling tide is titled with the game's name, under the us
   screen = type_into(edit app, "?")
   expect screen.contains("╭ Over and Under ─") and screen.starts_with(" Middling tide  Beach 2")
 }
+
+test "the help's box is the same on every beach and tide, and the top line stays as it was" {
+  var first = App.new(:breeze, 1), app = App.new(each(Level.all), 1, each(TideKind.all))
+  before = type_into(edit app, "")
+  screen = type_into(edit app, "?")
+  expect help_box(screen) == help_box(type_into(edit first, "?"))
+  expect screen.lines()[0] == before.lines()[0]
+}
+
+// On a screen of 80 by 24, the box covers all but the outer lines, and three columns on each side.
+fn help_box(screen: Str) -> List<List<Char>> {
+  screen.lines()[1..23].map(line => copy line.char_list()[3..77])
+}
