@@ -36,7 +36,7 @@
 - Saving a beach offers t for the next harder tide, if there is one.
 - A hint names the next move of a best way that takes time. If there's no way back, it gives the fewest minutes to take back to have one, and never counts on the kept beach. On a saved beach it says that there's nothing left to do.
 - A hint takes the place of the prompt until the next move that takes time, taking back or fresh start. Picking up, putting down, turning with an end in hand, a move that's refused, the help and the replay don't clear it.
-- On a middling or spring tide, the title says so in place of the game's name.
+- On a middling or spring tide, the screen's top line says so in place of the game's name. The help is titled "Over and Under" on every tide.
 
 ### The rest
 - A pull that would remove nothing is refused, so it costs no time.

@@ -1,6 +1,7 @@
 // The page that explains the game.
 import extra/term_ui as ui
 import extra/tui { Style }
+import ./wording { game_name }
 
 const aim = "The storm has braided the boats' lines together. Coil every line before the tide reaches its boat's row. Each row shows the minutes it has left."
 
@@ -17,9 +18,9 @@ const time = "A step, a crossing, a pull and a coil each take a minute, and thin
 const extras = "Press h for a hint: the old fisher names your best move from here, or the minutes to take back. Press t to start afresh on the next tide: ordinary, middling, then spring, which leaves no time to waste."
 
 // Draws the page over the rest of the screen, and returns true when the player closes it.
-pub fn show(title: Str) -> Bool {
+pub fn show() -> Bool {
   var is_closed = false
-  ui.dialog("help", title, width: :fixed(74), gap: 1, () => {
+  ui.dialog("help", game_name, width: :fixed(74), gap: 1, () => {
     ui.text(aim)
     ui.column(() => for line in crossings.lines() { ui.label(line, style: Style { bold: true }) })
     ui.text(method)

@@ -34,7 +34,7 @@ pub fn show(edit app: App) {
 
     if app.replay is none { handle_keys(edit app) } else { run_replay(edit app) }
     show_beach(app)
-    if app.is_help_open and help.show(wording.title(app.tide_kind)) { app.close_help() }
+    if app.is_help_open and help.show() { app.close_help() }
   })
 }
 

@@ -395,7 +395,7 @@ test "the help explains h and t, and doesn't hide which tide it is" {
   expect screen.contains("The storm has") and screen.contains("Press Enter to go")
   expect screen.contains("Press h for a hint") and screen.contains("Press t to start afresh")
   expect ["ordinary,", "middling,", "spring,", "waste."].all(word => screen.contains(word))
-  expect screen.lines()[0].contains(title)
+  expect type_into(edit app, "").lines()[0].contains(title)
 }
 
 test "a beach that's saved on the middling tide offers the spring tide, and Enter keeps to middling" {

@@ -6,9 +6,11 @@ import ./hint { Hint }
 import ./moorings { Move, Refusal }
 import ./tangle { Row }
 
+pub const game_name = "Over and Under"
+
 // With a long seed, there's no room for both the game's name and the tide's.
 pub table title(tide: TideKind) -> Str {
-  :ordinary => "Over and Under"
+  :ordinary => game_name
   :middling => "Middling tide"
   :spring   => "Spring tide"
 }
