@@ -1,7 +1,7 @@
 # Notes
 
 ## Open questions
-- **What should the middling tide be where halfway leaves no way back?** That's about 1 tangle in 11 on beach 8, and under 1 in 100 on beaches 6 and 7. The spring tide counts on the free step out of each row as it floods, and a row that floods a minute later takes that step away. Rule 5 says that every tangle can be saved, so on just those tangles the water waits, as given below. For example, halfway on beach 8 of seed 4 is 54, 52, 48, 40, 33, 22, 11, and the game has 41 for the 40. The alternative is to flood a row a little sooner than halfway, which gives the step back.
+None.
 
 ## Rules that must always hold
 1. When I step over a line, mine lies on top, and when I duck under, it lies beneath. The screen shows it that way.
@@ -25,6 +25,8 @@
 - A pull removes what rule 3 lists and most other slack, but it isn't a full search. So "every crossing holds" is sometimes said of a tangle that real rope could be worked shorter, such as beach 7 of seed 16.
 - A tangle that's wider than the terminal doesn't scroll. The part nearest the boats is hidden until a pull makes room.
 - If 1,000 storms in a row are too wide to show or can't be kept tight, the beach gets a gentle one, with each line hooked once around the one above. No seed is known to need that.
+- Where halfway leaves no way back, the middling tide's water waits, as given below.
+- The old fisher may say that he sees no way where only a move that isn't part of a way back would save the beach.
 
 ### The old fisher and the tides
 - A *way back* saves the beach from a given position, within its tide and by the game's rules, including the free step out of a flooded row. It coils the remaining lines from the lowest up. It crosses only to undo a crossing that has none left to undo further out on either of its rows. His *best way* is one that finishes soonest.
