@@ -103,7 +103,6 @@ pub proof fn undoing_slides_off(to_undo: [Crossing], added: Crossing) {
     } else {
       undoing_slides_off(earlier, added)
       rope_law.distant_crossings_swap(at_ends(earlier), last, added)
-      prove to_undo.without(at) == earlier.without(at) + [last]
     }
   }
 }
@@ -115,7 +114,6 @@ pub proof fn rest_is_left_to_undo(crossings: [Crossing], count: Int) {
   claim left_to_undo(crossings) == rest and is_tight(rest)
 
   trip_goes(crossings, rest.size, count)
-  slack.tight_all_along(crossings[..crossings.size - count], rest.size)
   tight_is_all_left(rest)
 }
 
@@ -133,10 +131,7 @@ pub proof fn undoing_leaves_the_rest(crossings: [Crossing], added: Crossing) {
     stays_unlooped(after_loops(earlier), end, added)
   }
 
-  if is_tight(crossings + [added]) {
-    tight_is_all_left(crossings)
-    tight_is_all_left(crossings + [added])
-  }
+  if is_tight(crossings + [added]) { tight_is_all_left(crossings) }
 }
 
 proof fn trip_goes(crossings: [Crossing], start: Int, count: Int) {
@@ -148,11 +143,8 @@ proof fn trip_goes(crossings: [Crossing], start: Int, count: Int) {
     spec earlier = crossings[..crossings.size - 1]
     if start + 2 * count < crossings.size {
       trip_goes(earlier, start, count)
-      prove crossings[..start] + crossings[start + 2 * count..]
-        == earlier[..start] + earlier[start + 2 * count..] + [last]
     } else if count > 0 {
       trip_goes(earlier, start + 1, count - 1)
-      prove after_trips(earlier) == after_trips(crossings[..start] + [crossings[start]])
     }
   }
 }

@@ -38,9 +38,6 @@ proof fn adds_by_rows(to_undo: [Crossing], added: Crossing) {
   if to_undo.last() is some(last) and not share_a_row(last, added) {
     spec earlier = to_undo[..to_undo.size - 1]
     adds_by_rows(earlier, added)
-    prove if is_undoing {
-      with_added(to_undo, added) == with_added(earlier, added) + [last]
-    }
   }
 }
 
@@ -79,7 +76,6 @@ proof fn stays_unlooped(to_undo: [Crossing], out: Crossing, back: Crossing) {
       and undone_at(to_undo, out) is not none {
     spec earlier = to_undo[..to_undo.size - 1]
     stays_unlooped(earlier, out, back)
-    prove with_added(to_undo, out) == with_added(earlier, out) + [last]
     adds_by_rows(earlier, out)
     adds_by_rows(earlier, last)
     adds_by_rows(with_added(earlier, out), last)
@@ -105,7 +101,6 @@ proof fn opposites_cancel(crossings: [Crossing], out: Crossing, back: Crossing) 
   no_loop_is_left(crossings)
   stays_unlooped(to_undo, out, back)
   adds_by_rows(to_undo, out)
-  adds_by_rows(with_added(to_undo, out), back)
 }
 
 proof fn loop_may_go_first(crossings: [Crossing], inner: Int, outer: Int) {
@@ -127,7 +122,6 @@ proof fn loop_may_go_first(crossings: [Crossing], inner: Int, outer: Int) {
     prove rest == nearer.without(end - 1).without(inner) + [crossings[end - 1]]
     stay_alike(after_loops(nearer), after_loops(rest[..rest.size - 1]), crossings[end - 1])
   } else {
-    prove rest == crossings[..inner]
     opposites_cancel(rest, crossings[inner], crossings[outer])
   }
 }

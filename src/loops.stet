@@ -43,6 +43,8 @@ fn without_loops(crossings: [Crossing]) -> List<Crossing> {
   var left = List<Crossing>()
   for at, crossing in crossings {
     invariant left == loop_law.after_loops(crossings[..at])
+
+    // What's left so far is the same rope as the crossings that it came from.
     invariant at_ends(left) == at_ends(crossings[..at])
 
     if undone_by(left, crossing) is some(inner) {

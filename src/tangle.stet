@@ -103,7 +103,6 @@ pub fn tugged_tight(crossings: [Crossing]) -> List<Crossing> {
 
   var tight = copy crossings
   loop {
-    invariant tight == crossings or (not is_tight(crossings) and tight.size <= crossings.size - 2)
     decreases tight.size
 
     // Crossings that slide free can loosen others that were already passed, so go over them again.
@@ -125,11 +124,6 @@ fn tugged(crossings: [Crossing]) -> List<Crossing> {
   for at, crossing in crossings {
     // What's been tugged so far is the same rope as the crossings that it came from.
     invariant at_ends(tight) == at_ends(crossings[..at])
-    invariant if is_tight(crossings[..at]) {
-      tight == crossings[..at]
-    } else {
-      tight.size <= at - 2
-    }
 
     shorter = canceled_by(tight, crossing) else stretch.shortened(tight, crossing)
     tight = shorter else tight + [crossing]
