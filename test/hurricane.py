@@ -54,6 +54,9 @@ try:
     # Halfway leaves no way back on seed 4, so its middling tide takes a search for each row.
     press("tt", "Middling tide")
     press_promptly("n", "seed 4")
+
+    # The beach that was lost is still kept, since each one after it was left at minute 0.
+    press_promptly("z", "Your beach is back. The tide has reached")
     os.write(terminal, b"q")
     read_until(lambda _: game.poll() is not None, "the end")
     assert game.returncode == 0, game.returncode
