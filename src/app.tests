@@ -95,11 +95,14 @@ fn check_against_model(level: Level, steps: [Step]) {
   }
 }
 
+// Each fresh start on a late beach takes a search for its tide.
+type Steps = List<Step> where it.size <= 32
+
 test "the game agrees with a plain list of beaches, and one that's kept" (
   level: Level,
-  steps: List<Step>,
+  steps: Steps,
 ) {
-  set_time_limit(120s)  // Each fresh start on a late beach takes a search for its tide.
+  set_time_limit(120s)
   check_against_model(level, steps)
 }
 
