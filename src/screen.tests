@@ -1,14 +1,13 @@
 // Reads the finished screen as a player would, and compares it with the beach. The proofs stop at
 // the game's state, and these tests cover the way from there to the cells.
 import random
-import extra/term_ui as ui
 import extra/tui { Color }
 import ./app { App }
 import ./beach { Beach }
 import ./boats { Boat }
+import ./keyboard { frame_after, usual_size }
 import ./storm { Level, Seed }
 import ./tangle { Crossing }
-import ./view
 
 data Cell { glyph: Char, color: Color }
 
@@ -20,12 +19,9 @@ data Meeting { x: Int, y: Int, is_on_top: Bool }
 // A line as it's seen, from its free end back to its boat or to where the picture is cut.
 data SeenLine { meetings: List<Meeting>, color: Color, left_y: Int, is_cut: Bool }
 
-fn screen_after(edit app: App, keys: Str, size: (Int, Int) = (80, 24)) -> Screen {
-  var session = ui.Session.new(size)
-  session.send_keys(keys)
-  frame = session.render((edit provider) => with ui.View = edit provider { view.show(edit app) })
+fn screen_after(edit app: App, keys: Str, size: (Int, Int) = usual_size) -> Screen {
   var cells = List<List<Cell>>()
-  for runs in frame.runs() {
+  for runs in frame_after(edit app, keys, size).runs() {
     cells.push(runs.flat_map(run => run.text.char_list()
       .map(glyph => Cell { glyph, color: run.style.color })))
   }

@@ -1,30 +1,9 @@
-// A Session runs the view with no terminal.
 import ./beach { TideKind }
-import ./boats { Boat }
-import ./moorings { Move }
+import ./keyboard {
+  first_key_line, follow_hints, keys_for, keys_for_hint, minutes_shown, prompt_after, prompt_on,
+  report_on, type_into, watch_replay, winning_keys,
+}
 import ./storm { Seed }
-
-// Types the keys, and returns the text on the screen.
-fn type_into(edit app: App, keys: Str, size: (Int, Int) = (80, 24)) -> Text {
-  var session = ui.Session.new(size)
-  session.send_keys(keys)
-  frame = session.render((edit provider) => with ui.View = edit provider { show(edit app) })
-  frame.text()
-}
-
-table keys_for(move: Move) -> Str {
-  :walk(:up)            => "\x1b[A"
-  :walk(:down)          => "\x1b[B"
-  :pick_up or :put_down => " "
-  :cross(:up, :over)    => "ko"
-  :cross(:up, :under)   => "ku"
-  :cross(:down, :over)  => "jo"
-  :cross(:down, :under) => "ju"
-  :pull                 => "p"
-  :coil                 => "c"
-}
-
-fn winning_keys(app: App) -> Text { app.puzzle.solution.map(move => keys_for(move)).join("") }
 
 test "every beach can be won from the keyboard" {
   var app = App.new(each(Level.all), each(0, 1), each(TideKind.all))
@@ -112,13 +91,12 @@ test "whatever is typed, r starts a beach that can be won" (level: Level, choice
 }
 
 test "s shows the solution, and leaves the player's own work as it was" {
-  var app = App.new(:gale, 1), session = ui.Session.new((80, 24)), screen = ""
+  var app = App.new(:gale, 1), session = ui.Session.new(keyboard.usual_size), screen = ""
   _ = type_into(edit app, " o")
   own = copy app.beach
   session.send_keys("sou")
   for _ in 0..=app.puzzle.solution.size + 1 {
-    frame = session.render((edit provider) => with ui.View = edit provider { show(edit app) })
-    screen = frame.text()
+    screen = keyboard.render(edit session, edit app).text()
     session.advance(replay_period)
   }
 
@@ -171,13 +149,6 @@ test "the title gives the beach, the seed and the minute apart, all through any 
   }
 }
 
-// Runs the replay to its end, and returns the screen.
-fn watch_replay(edit app: App) -> Text {
-  _ = type_into(edit app, "s")
-  while app.next_in_replay() is not none { app.advance_replay() }
-  type_into(edit app, "")
-}
-
 test "the replay plays the best way, and the verdict compares the player's time with that" {
   var app = App.new(:hurricane, 2)
   screen = watch_replay(edit app)
@@ -185,14 +156,6 @@ test "the replay plays the best way, and the verdict compares the player's time 
 
   reversal = storm.puzzle(:hurricane, 2).solution.map(move => keys_for(move)).join("")
   expect type_into(edit app, "s" + reversal).contains("in 61 minutes! The old fisher needs 49.")
-}
-
-// The countdowns on the screen, from the top row down.
-fn minutes_shown(screen: Str) -> List<Int> {
-  screen.lines().filter(line => line.contains("●")).map(line => {
-    countdown = line.words().last() else ""
-    countdown.trim_suffix("m").to_int() else panic("there's no countdown in {line}")
-  })
 }
 
 test "t goes from ordinary to middling to spring and back, on the same tangle" {
@@ -244,8 +207,8 @@ test "a beach that's saved offers t for the next harder tide, as well as Enter" 
 
   var app = App.new(each(:breeze, :hurricane), 1, tide)
   screen = type_into(edit app, winning_keys(app))
-  expect screen.lines()[21].contains("Enter") and screen.lines()[21].ends_with(ending)
-  expect screen.lines()[21].contains(", or t ") == (tide is not :spring)
+  expect prompt_on(screen).contains("Enter") and prompt_on(screen).ends_with(ending)
+  expect prompt_on(screen).contains(", or t ") == (tide is not :spring)
 }
 
 test "the replay saves every boat on the spring tide, and t does nothing while it runs" {
@@ -256,41 +219,6 @@ test "the replay saves every boat on the spring tide, and t does nothing while i
   screen = type_into(edit app, "t")
   expect screen.contains("has saved every boat") and screen.count("(@)") == 7
   expect screen.contains("Spring tide") and screen.contains("minute 44")
-}
-
-fn prompt_after(edit app: App, keys: Str) -> Text { type_into(edit app, keys).lines()[21].trim() }
-
-// The boat whose line ends in this row.
-fn boat_ending_in(app: App, row: Int) -> Str {
-  Boat.all[tangle.line_ending_in(app.beach.moorings.crossings, tangle.Row(row))].title
-}
-
-// Reads a hint that names a move, and returns the keys that a player would press for it.
-fn keys_for_hint(app: App, hint: Str) -> Text {
-  (row, is_carrying) = (app.beach.moorings.fisher, app.beach.moorings.is_carrying)
-  words = hint.strip_prefix("The old fisher says: ") else panic("he named no move: {hint}")
-  match words.trim_suffix(".").words().list() {
-    ["walk", way] => (if is_carrying { " " } else { "" }) + if way == "up" { "k" } else { "j" }
-    ["pull", "tight"] => "p"
-    ["coil", boat, "line"] if boat == "{Boat.all[row].title}'s" => "c"
-    ["carry", carried, "line", way, side, crossed] => {
-      (turn, next) = if way == "up," { ("k", row - 1) } else { ("j", row + 1) }
-      expect carried == "{boat_ending_in(app, row)}'s"
-        and crossed == "{boat_ending_in(app, next)}'s"
-      (if is_carrying { "" } else { " " }) + turn + side[..1]
-    }
-    else => panic("he said {hint}")
-  }
-}
-
-// Does what each hint on the screen says until the beach is saved, and returns the last screen.
-fn follow_hints(edit app: App) -> Text {
-  while app.beach.outcome() is not :saved {
-    hint = prompt_after(edit app, "h")
-    _ = type_into(edit app, keys_for_hint(app, hint))
-  }
-
-  type_into(edit app, "")
 }
 
 test "following the hints from minute 0 matches the old fisher" {
@@ -384,8 +312,10 @@ test "the longest title and every key can be read whole on the harder tides" {
   expect minutes_shown(screen) == minutes
   lines = screen.lines().map(line => line.words().list().join(" "))
   expect lines[0] == "{title} Beach 7 of 8: Violent Storm seed 4294967295 minute 0"
-  expect lines[22] == "↑↓ walk space pick up/put down o over u under p pull tight c coil h hint"
-  expect lines[23] == "z take back r restart n new tangle t switch tide s show me ? help q quit"
+  expect lines[first_key_line..] == [
+    "↑↓ walk space pick up/put down o over u under p pull tight c coil h hint",
+    "z take back r restart n new tangle t switch tide s show me ? help q quit",
+  ]
 }
 
 test "the help explains h and t, and doesn't hide which tide it is" {
@@ -516,7 +446,7 @@ test "the game says that a beach is back even if it was saved or lost" {
 
   var app = App.new(:hurricane, 2)
   screen = type_into(edit app, keys + each("r", "n", "t") + "z")
-  expect screen.lines()[20].contains(beach_is_back) and screen.lines()[20].ends_with(outcome)
+  expect report_on(screen).contains(beach_is_back) and report_on(screen).ends_with(outcome)
 }
 
 test "a beach comes back with the fisher facing the same way, and with no hint" {
