@@ -35,6 +35,11 @@ pub fn prompt_on(screen: Str) -> Text { screen.lines()[prompt_line].trim() }
 
 pub fn prompt_after(edit app: App, keys: Str) -> Text { prompt_on(type_into(edit app, keys)) }
 
+// The fisher is drawn on the same line of the screen as this boat.
+pub fn is_fisher_beside(boat: Boat, screen: Str) -> Bool {
+  screen.lines().any(line => line.contains("◥ {boat.title}") and line.contains("☺"))
+}
+
 // The countdowns on the screen, from the top row down.
 pub fn minutes_shown(screen: Str) -> List<Int> {
   screen.lines().filter(line => line.contains("●")).map(line => {

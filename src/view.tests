@@ -2,7 +2,8 @@
 // in help.tests, view_hints.tests, view_take_back.tests and view_tides.tests.
 import ./beach { TideKind }
 import ./keyboard {
-  first_key_line, keys_for, minutes_shown, prompt_after, type_into, watch_replay, winning_keys,
+  is_fisher_beside, prompt_on, report_on, first_key_line, keys_for, minutes_shown, prompt_after,
+  type_into, watch_replay, winning_keys,
 }
 import ./storm { Seed }
 
@@ -34,6 +35,27 @@ test "a refusal is explained" {
   expect type_into(edit app, "o").contains("Pick up an end first")
   expect type_into(edit app, "p").contains("every crossing holds")
   expect type_into(edit app, "c").contains("still crossed")
+}
+
+test "the report and the prompt follow a line from the edge of the beach to its coil" {
+  var app = App.new(:breeze, 1)
+  var screen = type_into(edit app, "k")
+  expect report_on(screen) == "There's no line beyond this one." and screen.contains("minute 0")
+  expect prompt_after(edit app, " uop") == "Puffin's line is clear. Press c to coil it."
+  expect prompt_after(edit app, "c") == "Walk on to another line."
+
+  screen = type_into(edit app, "c")
+  expect report_on(screen) == "This row's line is already coiled." and screen.contains("minute 4")
+}
+
+test "the fisher can't walk into a flooded row" {
+  var app = App.new(:breeze, 1, :spring)
+  var screen = type_into(edit app, " uop jc")
+  expect screen.contains("minute 5") and is_fisher_beside(:puffin, screen)
+
+  screen = type_into(edit app, "j")
+  expect report_on(screen) == "That row is under water."
+  expect screen.contains("minute 5") and is_fisher_beside(:puffin, screen)
 }
 
 test "a pull after a trip over two lines and straight back leaves the tangle of minute 0" {
@@ -78,6 +100,20 @@ test "Enter leads through all eight beaches, but only from one that's saved" {
   expect app.level is :hurricane and app.seed == 6 and app.beach.minute == 0
 }
 
+test "coiling the top line first can beat the old fisher" {
+  var app = App.new(:breeze, 1)
+  expect report_on(type_into(edit app, " uopc")) == "Puffin's line is coiled and aboard."
+  expect report_on(type_into(edit app, "jc"))
+    == "Every line is coiled, in 6 minutes! That beats the old fisher's 7."
+}
+
+test "a beach can be saved just as its lower row floods, and the fisher steps clear" {
+  var app = App.new(:breeze, 1)
+  screen = type_into(edit app, " uopcj" + "kj".repeat(8) + "c")
+  expect report_on(screen) == "Every line is coiled, in 22 minutes! The old fisher needs 7."
+  expect app.beach.minutes_left(1) == 0 and is_fisher_beside(:puffin, screen)
+}
+
 test "winning on a spring tide leaves the fisher just above the water, and so does the replay" {
   var app = App.new(:breeze, 1, :spring)
   won = type_into(edit app, "j kojupcc")
@@ -93,6 +129,18 @@ test "winning on a spring tide leaves the fisher just above the water, and so do
 test "dawdling loses the lowest boat" {
   var app = App.new(:gale, 1)
   expect type_into(edit app, "jk".repeat(20)).contains("The tide has reached Skua's line")
+}
+
+test "a lost beach leaves the fisher where they stood, and waits for a move to be taken back" {
+  var app = App.new(:breeze, 1, :spring)
+  lost = type_into(edit app, "jkjkj")
+  expect report_on(lost) == "The tide has reached Petrel's line, and she's adrift."
+  expect prompt_on(lost) == "Press z to take a move back, or r to start this beach again."
+  expect lost.contains("minute 5") and is_fisher_beside(:petrel, lost)
+  expect type_into(edit app, "p") == lost
+
+  screen = type_into(edit app, "z")
+  expect screen.contains("minute 4") and minutes_shown(screen) == [2, 1]
 }
 
 // The replay
@@ -115,6 +163,28 @@ test "Escape leaves the replay too" {
   var app = App.new(:breeze, 1)
   expect type_into(edit app, "s").contains("The old fisher")
   expect not type_into(edit app, "\x1b").contains("The old fisher")
+}
+
+test "the replay tells each of the old fisher's moves in turn" {
+  var app = App.new(:breeze, 1)
+  var screen = type_into(edit app, "s")
+  for told in [
+    "picks up an end",
+    "ducks under",
+    "steps over",
+    "pulls tight",
+    "puts it down",
+    "walks down the beach",
+    "coils a line",
+    "walks up the beach",
+    "coils a line",
+  ] {
+    expect report_on(screen) == "The old fisher {told}."
+    app.advance_replay()
+    screen = type_into(edit app, "")
+  }
+
+  expect report_on(screen) == "The old fisher has saved every boat." and screen.contains("minute 7")
 }
 
 test "the replay says on which side the old fisher passes" {

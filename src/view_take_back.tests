@@ -52,6 +52,25 @@ test "z brings back the beach that r, n or t left, and then takes back its moves
   expect type_into(edit app, "z").contains("no move to take back")
 }
 
+test "n goes from the last seed to seed 0, and z comes back" {
+  var app = App.new(:squall, Seed.max_value())
+  var screen = type_into(edit app, "jn")
+  expect screen.contains("seed 0  minute 0") and minutes_shown(screen) == [26, 23, 12]
+
+  screen = type_into(edit app, "z")
+  expect screen.contains("seed 4294967295  minute 1") and minutes_shown(screen) == [25, 22, 11]
+}
+
+test "the kept beach outlasts the help and the replay, where z does nothing" {
+  var app = App.new(:squall, 1)
+  expect type_into(edit app, "j jun").contains("seed 2")
+  var screen = type_into(edit app, "?\rsz")
+  expect report_on(screen).starts_with("The old fisher") and screen.contains("seed 2")
+
+  screen = type_into(edit app, "sz")
+  expect screen.contains("seed 1  minute 2") and minutes_shown(screen) == [21, 18, 10]
+}
+
 test "the kept beach outlasts a fresh start at minute 0, and moves that are taken back" {
   var app = App.new(:squall, 1)
   expect type_into(edit app, "j junnj").contains("seed 3  minute 1")
