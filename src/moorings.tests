@@ -1,20 +1,17 @@
 import ./notation { crossings_of }
-
-fn after(lines: LineCount, moves: [Move]) -> Moorings {
-  var moorings = Moorings.new(lines)
-  for move in moves { moorings.play(move) }
-  moorings
-}
+import ./playing { played }
 
 test "the carried line lies on top after over, and beneath after under" {
-  expect after(3, [:pick_up, :cross(:down, :over), :cross(:down, :under)]).crossings
+  expect played(Moorings.new(3), [:pick_up, :cross(:down, :over), :cross(:down, :under)]).crossings
     == crossings_of("0v 1^")
-  expect after(3, [:walk(:down), :pick_up, :cross(:up, :over)]).crossings == crossings_of("0^")
-  expect after(3, [:walk(:down), :pick_up, :cross(:up, :under)]).crossings == crossings_of("0v")
+  expect played(Moorings.new(3), [:walk(:down), :pick_up, :cross(:up, :over)]).crossings
+    == crossings_of("0^")
+  expect played(Moorings.new(3), [:walk(:down), :pick_up, :cross(:up, :under)]).crossings
+    == crossings_of("0v")
 }
 
 test "a crossing is undone by carrying the top line back over, or the other back under" {
-  var moorings = after(2, [:pick_up, :cross(:down, :over)])
+  var moorings = played(Moorings.new(2), [:pick_up, :cross(:down, :over)])
   undoing: List<List<Move>> = [
     [:cross(:up, :over)],
     [:put_down, :walk(:up), :pick_up, :cross(:down, :under)],
@@ -27,7 +24,7 @@ test "a crossing is undone by carrying the top line back over, or the other back
 }
 
 test "coming back on the wrong side hooks the lines together" {
-  expect after(2, [
+  expect played(Moorings.new(2), [
     :pick_up,
     :cross(:down, :over),
     :cross(:up, :under),
@@ -36,20 +33,26 @@ test "coming back on the wrong side hooks the lines together" {
 }
 
 test "a clear line can be coiled while others are tangled" {
-  moorings = after(3, [:pick_up, :cross(:down, :over), :put_down, :walk(:down), :coil])
+  moorings =
+    played(Moorings.new(3), [:pick_up, :cross(:down, :over), :put_down, :walk(:down), :coil])
   expect moorings.is_coiled == [false, false, true]
 }
 
 test "each refusal says what's wrong" {
-  expect after(2, [:walk(:up)]) fails :off_the_beach
-  expect after(2, [:walk(:down), :walk(:down)]) fails :off_the_beach
-  expect after(2, [:pick_up, :walk(:down)]) fails :hands_full
-  expect after(2, [:cross(:down, :over)]) fails :hands_empty
-  expect after(2, [:put_down]) fails :hands_empty
-  expect after(2, [:coil, :pick_up]) fails :no_line_here
-  expect after(2, [:coil, :coil]) fails :no_line_here
-  expect after(2, [:pick_up, :cross(:up, :over)]) fails :no_line_to_cross
-  expect after(2, [:coil, :walk(:down), :pick_up, :cross(:up, :over)]) fails :no_line_to_cross
+  expect played(Moorings.new(2), [:walk(:up)]) fails :off_the_beach
+  expect played(Moorings.new(2), [:walk(:down), :walk(:down)]) fails :off_the_beach
+  expect played(Moorings.new(2), [:pick_up, :walk(:down)]) fails :hands_full
+  expect played(Moorings.new(2), [:cross(:down, :over)]) fails :hands_empty
+  expect played(Moorings.new(2), [:put_down]) fails :hands_empty
+  expect played(Moorings.new(2), [:coil, :pick_up]) fails :no_line_here
+  expect played(Moorings.new(2), [:coil, :coil]) fails :no_line_here
+  expect played(Moorings.new(2), [:pick_up, :cross(:up, :over)]) fails :no_line_to_cross
+  expect played(Moorings.new(2), [
+    :coil,
+    :walk(:down),
+    :pick_up,
+    :cross(:up, :over),
+  ]) fails :no_line_to_cross
 }
 
 test "the fisher keeps hold of the same line through every crossing and pull" (
@@ -72,7 +75,7 @@ test "a line that's carried out over two others, and back over them once they're
   twist: List<Move> = [:pick_up, :cross(:up, :under), :cross(:down, :over), :cross(:up, :under)]
   to_end: List<Move> = [:put_down, :walk(:down), :walk(:down)]
   back: List<Move> = [:pick_up, :cross(:up, :over), :cross(:up, :over)]
-  moorings = after(3, out + twist + to_end + back + [Move.pull, :coil])
+  moorings = played(Moorings.new(3), out + twist + to_end + back + [Move.pull, :coil])
   expect moorings.is_coiled == [true, false, false]
   expect moorings.crossings == crossings_of("1v 1v 1v")
 }

@@ -1,4 +1,5 @@
 import ./moorings { LineCount, Move }
+import ./playing { played }
 import ./storm { Level, Seed }
 
 fn picture(ropes: Moorings, width: Size, scale: Scale) -> Text {
@@ -9,11 +10,7 @@ fn picture(ropes: Moorings, width: Size, scale: Scale) -> Text {
 }
 
 fn over_then_under() -> Moorings {
-  var ropes = Moorings.new(3)
-  ropes.play(:pick_up)
-  ropes.play(:cross(:down, :over))
-  ropes.play(:cross(:down, :under))
-  ropes
+  played(Moorings.new(3), [:pick_up, :cross(:down, :over), :cross(:down, :under)])
 }
 
 test "a line that's carried over is unbroken, and one that's carried under is broken" {

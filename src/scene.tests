@@ -1,7 +1,9 @@
 import random
-import ./beach { Tide }
-import ./moorings { Moorings, Move }
+import ./moorings { Move }
+import ./playing { played, straight_beach }
 import ./storm { Level, Seed }
+
+const three_rows = straight_beach([20, 5, 4])
 
 fn painted(beach: Beach, size: (Int, Int)) -> Text {
   var frame = Frame.new(size)
@@ -13,25 +15,21 @@ fn line_of(boat: Str, text: Str) -> Text {
   text.lines().first_where(line => line.contains(boat)) else panic("{boat} isn't shown")
 }
 
-fn after(moves: [Move]) -> Beach {
-  var played = Beach.new(Moorings.new(3), Tide.new([20, 5, 4]))
-  for move in moves { played.play(move) }
-  played
-}
-
 test "each row shows its boat, its end and the minutes that it has left" {
-  text = painted(after([:walk(:down)]), (40, 9))
+  text = painted(played(three_rows, [:walk(:down)]), (40, 9))
   expect line_of("Puffin", text) == " ◥ Puffin ◤──────────────────●      19m"
   expect line_of("Petrel", text) == " ◥ Petrel ◤──────────────────●  ☺    4m"
 }
 
 test "the sea covers a row just when its time runs out" {
   moves: List<Move> = [:walk(:down), :walk(:down), :coil, :walk(:up), :walk(:up)]
-  expect ground_at(after(moves[..3]), 4) is :wet_sand
-  expect ground_at(after(moves[..4]), 4) is :sea and ground_at(after(moves[..4]), 2) is :wet_sand
-  expect ground_at(after(moves), 2) is :sea and ground_at(after(moves), 0) is :sand
+  expect ground_at(played(three_rows, moves[..3]), 4) is :wet_sand
+  expect ground_at(played(three_rows, moves[..4]), 4) is :sea
+    and ground_at(played(three_rows, moves[..4]), 2) is :wet_sand
+  expect ground_at(played(three_rows, moves), 2) is :sea
+    and ground_at(played(three_rows, moves), 0) is :sand
 
-  text = painted(after(moves), (40, 9))
+  text = painted(played(three_rows, moves), (40, 9))
   expect line_of("Eider", text).contains("(@)") and line_of("Petrel", text).contains("lost")
 }
 
@@ -43,10 +41,10 @@ test "until a boat is lost, the fisher is drawn in their row, or just above the 
   for _ in 0..60 {
     var floods_at: List<Size> = [rows + rng.below(rows + 1)]
     for _ in 1..rows { floods_at.insert(0, floods_at[0] + 1 + rng.below(2)) }
-    var played = Beach.new(Moorings.new(moorings.LineCount(rows)), Tide.new(floods_at))
-    while played.outcome() is :unfinished {
-      played.play(moves[rng.below(moves.size)]) catch _ { continue }
-      if played.outcome() is not :adrift(_) { check_fisher(played) }
+    var beach = straight_beach(floods_at)
+    while beach.outcome() is :unfinished {
+      beach.play(moves[rng.below(moves.size)]) catch _ { continue }
+      if beach.outcome() is not :adrift(_) { check_fisher(beach) }
     }
   }
 }
@@ -67,9 +65,9 @@ test "a new tangle shows whole in 80 columns" (level: Level, seed: Seed) {
 }
 
 test "a wide frame doesn't put the ends far from the crossings" {
-  expect line_of("Puffin", painted(after([]), (250, 9))).count("─") == 85
+  expect line_of("Puffin", painted(three_rows, (250, 9))).count("─") == 85
 }
 
 test "any frame can be painted" (columns: u8, rows: u8) {
-  expect painted(after([]), (columns, rows)) succeeds
+  expect painted(three_rows, (columns, rows)) succeeds
 }

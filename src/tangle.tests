@@ -9,6 +9,13 @@ fn walked_back(crossings: [Crossing]) -> List<Crossing> {
   crossings.reversed().map(crossing => Crossing { ..crossing, top: crossing.top.opposite() })
 }
 
+fn drawn_tangle(lines: Int, size: Int, edit rng: random.Rng) -> List<Crossing> {
+  List.filled_by(size, _ => Crossing {
+    gap: Gap(rng.below(lines - 1)),
+    top: Heading.all[rng.below(2)],
+  })
+}
+
 test "a line is followed through its crossings" {
   crossings = crossings_of("0v 1^")
   expect [0, 1, 2, 3].map(row => line_ending_in(crossings, Row(row))) == [1, 2, 0, 3]
@@ -138,8 +145,7 @@ test "so does a pull on each tangle of four lines with five crossings" {
 test "a pull never makes two lines cross more often, even in a long tangle" {
   var rng = random.new(2)
   for _ in 0..1000 {
-    before =
-      List.filled_by(18, _ => Crossing { gap: Gap(rng.below(3)), top: Heading.all[rng.below(2)] })
+    before = drawn_tangle(4, 18, edit rng)
     check_only_removes(before, tightened(before))
   }
 }
@@ -155,8 +161,7 @@ test "a second pull finds nothing more" (before: List<Crossing>) {
 test "nor does it on long tangles of a few lines" {
   var rng = random.new(1)
   for _ in 0..3000 {
-    before =
-      List.filled_by(20, _ => Crossing { gap: Gap(rng.below(3)), top: Heading.all[rng.below(2)] })
+    before = drawn_tangle(4, 20, edit rng)
     expect tightened(tightened(before)) == tightened(before)
   }
 }
@@ -197,13 +202,6 @@ test "one pull clears a line that only lies on top of the others, or only beneat
     before = with_wandering_line(lines, home, Pass.all[rng.below(2)], edit rng)
     expect not tightened(before).any(crossing => crossing.touches(home))
   }
-}
-
-fn drawn_tangle(lines: Int, size: Int, edit rng: random.Rng) -> List<Crossing> {
-  List.filled_by(size, _ => Crossing {
-    gap: Gap(rng.below(lines - 1)),
-    top: Heading.all[rng.below(2)],
-  })
 }
 
 test "a trip out and straight back never changes what a pull leaves" {

@@ -1,5 +1,6 @@
 import random
 import ./moorings { Moorings }
+import ./playing { played, straight_beach }
 import ./storm { Level, Seed }
 import ./tangle { Heading, Pass }
 import ./way_model { finish_by, first_tide_with_a_way, middling_floods_for, soonest_finish }
@@ -11,12 +12,6 @@ fn check_against_model(start: Beach) {
   } else {
     expect soonest_finish(start) is none
   }
-}
-
-fn played(start: Beach, moves: [Move]) -> Beach {
-  var later = copy start
-  for move in moves { later.play(move) }
-  later
 }
 
 test "the best way is a way back, and no slower than the storm's reversal" (
@@ -80,18 +75,18 @@ test "and so with any tangle that's left unpulled, under any tide" (
 }
 
 test "the free step out of a flooded row can be what saves the beach" {
-  expect best_way(Beach.new(Moorings.new(2), Tide.new([3, 2]))) == [:walk(:down), :coil, :coil]
-  expect best_way(Beach.new(Moorings.new(3), Tide.new([5, 4, 3])))?.size == 5
-  expect best_way(Beach.new(Moorings.new(3), Tide.new([6, 5, 4])))?.size == 6
+  expect best_way(straight_beach([3, 2])) == [:walk(:down), :coil, :coil]
+  expect best_way(straight_beach([5, 4, 3]))?.size == 5
+  expect best_way(straight_beach([6, 5, 4]))?.size == 6
 }
 
 test "lines that were coiled out of turn are walked past" {
-  start = played(Beach.new(Moorings.new(3), Tide.new([30, 20, 10])), [:walk(:down), :coil])
+  start = played(straight_beach([30, 20, 10]), [:walk(:down), :coil])
   expect best_way(start) == [:walk(:down), :coil, :walk(:up), :walk(:up), :coil]
 }
 
 test "a saved beach needs no moves, and a lost one has no way back" {
-  start = Beach.new(Moorings.new(2), Tide.new([9, 2]))
+  start = straight_beach([9, 2])
   expect best_way(played(start, [:walk(:down), :coil, :coil])) == []
   expect best_way(played(start, [:coil, :walk(:down)])) is none
 }
@@ -113,17 +108,21 @@ test "the spring tide is the first of all tides to leave a way back" {
   expect spring_tide(start)?.floods_at == first_tide_with_a_way(start)
 }
 
-test "and so under an ordinary tide that leaves little choice, or none" (
-  crossings: Crossings,
-  spare: [u8; 4],
-) {
-  var ropes = Moorings.new(4)
-  ropes.play(:pick_up)
+// Four lines with a few crossings, under an ordinary tide that leaves little choice, or none.
+fn hurried_beach(crossings: Crossings, spare: [u8; 4]) -> Beach {
+  var ropes = played(Moorings.new(4), [:pick_up])
   for (heading, pass) in crossings.first_items(5) {
     ropes.play(:cross(heading, pass)) catch _ {}
   }
 
-  start = Beach.new(ropes, tide_from(2, spare))
+  Beach.new(ropes, tide_from(2, spare))
+}
+
+test "and so under an ordinary tide that leaves little choice, or none" (
+  crossings: Crossings,
+  spare: [u8; 4],
+) {
+  start = hurried_beach(crossings, spare)
   expect spring_tide(start)?.floods_at == first_tide_with_a_way(start)
 }
 
@@ -178,13 +177,7 @@ test "the middling tide agrees with the model, under an ordinary tide that leave
   crossings: Crossings,
   spare: [u8; 4],
 ) {
-  var ropes = Moorings.new(4)
-  ropes.play(:pick_up)
-  for (heading, pass) in crossings.first_items(5) {
-    ropes.play(:cross(heading, pass)) catch _ {}
-  }
-
-  start = Beach.new(ropes, tide_from(2, spare))
+  start = hurried_beach(crossings, spare)
   spring = spring_tide(start) else return
   expect middling_tide(start, spring).floods_at == middling_floods_for(start, spring.floods_at)
 }

@@ -1,5 +1,5 @@
-// A slow model of a way back, from the ticket's words. It shares nothing with the search but the
-// game's own moves, and it tries every order of them.
+// A slow model of a way back and of the harder tides, from the rules in README.md and NOTES.md. It
+// shares nothing with the search but the game's own moves, and it tries every order of them.
 import ./beach { Beach, Tide }
 import ./moorings { Move }
 import ./tangle { Crossing, Heading, Pass }
@@ -78,7 +78,8 @@ fn tides_within(latest: [Size], below: Size) -> List<List<Size>> {
   tides
 }
 
-// Tries every tide in the ticket's order, and returns the first that leaves a way back.
+// Returns the first tide that leaves a way back. It tries them by when the top row floods, and on a
+// tie by the lowest row, then the next up.
 pub fn first_tide_with_a_way(start: Beach) -> List<Size>? {
   tides_within(start.tide.floods_at, 0)
     .sorted_by(floods_at => (floods_at[0], floods_at.reversed()))
