@@ -27,16 +27,6 @@ pub fn Tide.halfway_to(self, other: Tide) -> Tide {
   Tide.new(List.filled_by(@floods_at.size, row => (@floods_at[row] + other.floods_at[row]) / 2))
 }
 
-// Returns none if the row would flood before the water has climbed to it.
-pub fn Tide.with_sooner_flood(self, row: Row, minute: Size) -> Tide? {
-  require row < @floods_at.size, 0 < minute <= @floods_at[row]
-
-  if @floods_at.get(row + 1) is some(below) and minute <= below { return none }
-  var floods_at = @floods_at
-  floods_at[row] = minute
-  Tide.new(floods_at)
-}
-
 pub spec fn Tide.is_halfway_between(self, one: Tide, other: Tide) -> Bool {
   @floods_at.size == one.floods_at.size == other.floods_at.size
     and every row, minute in @floods_at {
@@ -74,16 +64,19 @@ pub fn Beach.minutes_left(self, row: Row) -> Int {
 
 pub fn Beach.is_flooded(self, row: Row) -> Bool { @minutes_left(row) <= 0 }
 
-// Brings a row's flood forward to the end of the next move, unless a lower row is still dry.
-pub fn Beach.hasten_flood(edit self, row: Row) {
-  require row < @moorings.rows()
+// Brings a row's flood forward to this minute. Returns false, and changes nothing, if the row
+// floods sooner already, or the water won't have climbed to it by then.
+pub fn Beach.hasten_flood(edit self, row: Row, minute: Int) -> Bool {
+  require row < @moorings.rows(), minute > 0
   claim @moorings == old @moorings and @minute == old @minute
   claim @tide.is_no_later_than(old @tide)
 
-  if @is_flooded(row) or (row + 1 < @moorings.rows() and not @is_flooded(row + 1)) { return }
+  if minute > @tide.floods_at[row] { return false }
+  if @tide.floods_at.get(row + 1) is some(below) and minute <= below { return false }
   var floods_at = @tide.floods_at
-  floods_at[row] = @minute + 1
+  floods_at[row] = minute
   @tide = Tide.new(floods_at)
+  true
 }
 
 pub fn Beach.outcome(self) -> Outcome {

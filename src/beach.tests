@@ -46,3 +46,10 @@ test "far from the water, moves do what they would with no tide, until the beach
     expect beach.moorings == ropes
   }
 }
+
+test "a flood is only ever brought forward, and never as far as the row below's" {
+  var beach = straight_beach([9, 4])
+  expect not beach.hasten_flood(0, each(4, 10)) and beach.tide.floods_at == [9, 4]
+  expect beach.hasten_flood(0, 5) and beach.tide.floods_at == [5, 4]
+  expect beach.hasten_flood(1, 1) and beach.tide.floods_at == [5, 1]
+}

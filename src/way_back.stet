@@ -89,9 +89,9 @@ pub fn middling_tide(start: Beach, spring: Tide) -> Tide {
     invariant tide == start.tide or has_way_back(Beach.new(start.moorings, tide))
 
     for minute in halfway.floods_at[row]..tide.floods_at[row] {
-      sooner = tide.with_sooner_flood(Row(row), minute) else continue
-      if leaves_a_way(start, sooner) {
-        tide = sooner
+      var trial = Beach.new(start.moorings, tide)
+      if trial.hasten_flood(Row(row), minute) and best_way(trial) is not none {
+        tide = trial.tide
         break
       }
     }
@@ -270,7 +270,10 @@ fn Trail.after(self, move: Move, water: Water) -> Trail? {
 
   ropes = @beach.moorings
   var next = copy self
-  if move is :coil and water is :at_his_heels { next.beach.hasten_flood(ropes.fisher) }
+  if move is :coil and water is :at_his_heels {
+    _ = next.beach.hasten_flood(ropes.fisher, @beach.minute + 1)
+  }
+
   if move is :cross(_, _) and not ropes.is_carrying { next = try next.extended(:pick_up) }
   if move is :walk(_) and ropes.is_carrying { next = try next.extended(:put_down) }
   spec ready = next.beach
