@@ -1,9 +1,9 @@
 // The state of the game, and what the player can do to it. This knows nothing about keys or cells.
-import ./beach { Beach, TideKind, follows, saves }
+import ./beach { Beach, follows, saves }
 import ./hint { Hint, hint_for }
 import ./moorings { Move, Refusal }
 import ./outlook
-import ./storm { Level, Puzzle, Seed }
+import ./storm { Level, Puzzle, Seed, TideKind }
 import ./tangle { Heading, Pass, Row }
 
 // What the last thing that the player did came to, if that isn't plain from the picture.

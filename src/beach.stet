@@ -19,24 +19,6 @@ pub spec fn Tide.is_no_later_than(self, other: Tide) -> Bool {
     and every row, minute in @floods_at { minute <= other.floods_at[row] }
 }
 
-// Each row floods halfway between its minutes on the two tides, rounded down.
-pub fn Tide.halfway_to(self, other: Tide) -> Tide {
-  require other.floods_at.size == @floods_at.size
-  claim result.is_halfway_between(self, other)
-
-  Tide.new(List.filled_by(@floods_at.size, row => (@floods_at[row] + other.floods_at[row]) / 2))
-}
-
-pub spec fn Tide.is_halfway_between(self, one: Tide, other: Tide) -> Bool {
-  @floods_at.size == one.floods_at.size == other.floods_at.size
-    and every row, minute in @floods_at {
-      one.floods_at[row] + other.floods_at[row] - 2 * minute is 0 | 1
-    }
-}
-
-// A spring tide leaves no time to waste, and a middling one is halfway to that.
-pub type TideKind = ordinary | middling | spring
-
 pub type Beach {
   pub readonly moorings: Moorings,
   pub readonly tide: Tide,

@@ -1,8 +1,7 @@
 // The help, as it's opened and read from the keyboard.
 import ./app { App }
-import ./beach { TideKind }
 import ./keyboard { type_into }
-import ./storm { Level }
+import ./storm { Level, TideKind }
 
 // On a screen of 80 by 24, the box covers all but the outer lines, and three columns on each side.
 fn help_box(screen: Str) -> List<List<Char>> {

@@ -1,8 +1,7 @@
 // The rules that hints must keep, tried on the game's own state.
 import random
 import ./app { App }
-import ./beach { TideKind }
-import ./storm { Level, Seed }
+import ./storm { Level, Seed, TideKind }
 import ./way_model { soonest_finish }
 
 fn ask(edit app: App) -> Hint {

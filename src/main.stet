@@ -7,8 +7,7 @@ import screen_io { ScreenIo }
 import terminal
 import extra/term_ui as ui
 import ./app { App }
-import ./beach { TideKind }
-import ./storm { Level, Seed }
+import ./storm { Level, Seed, TideKind }
 import ./view
 
 type BeachNumber = Int where 1 <= it <= Level.all.size, "has to be from 1 to 8"

@@ -1,13 +1,15 @@
 // Makes a puzzle by playing it backward. The storm takes up the lines one by one, from the top of
 // the beach down, and tangles each into those above it by the fisher's own moves. Reversing those
-// moves frees the lowest line first, and the tide is timed to follow just behind.
+// moves frees the lowest line first. tides.stet times the water to follow behind.
+part tides
+
 import random { Rng }
-import ./beach { Beach, Tide, TideKind, saves }
+import ./beach { Beach, Tide, saves }
 import ./moorings { LineCount, Moorings, Move }
 import ./plan { Stage, is_winning, stage_before, stage_for }
 import ./slack { is_tight }
 import ./tangle { Crossing, Heading, Pass, Row, uses_gap }
-import ./way_back
+import ./way_back { best_way, tide_at_his_heels }
 import ./way_law { has_way_back, is_best_way, leads_to }
 
 // Each line adds `crossings_per_line`, or fewer near the top, where it has little to cross. The
@@ -36,7 +38,8 @@ const max_draws = 1000
 pub type Puzzle { pub readonly start: Beach, pub readonly solution: List<Move> }
   claim @start.minute == 0 and saves(@start, @solution)
 
-// The same level and seed always give the same puzzle. Its solution is the storm's reversal.
+// The same level and seed always give the same puzzle. It's on the ordinary tide, and its solution
+// is the storm's reversal.
 pub fn puzzle(level: Level, seed: Seed) -> Puzzle {
   // Every seed gives a puzzle.
   claim terminates
@@ -50,54 +53,9 @@ pub fn puzzle(level: Level, seed: Seed) -> Puzzle {
 
   var rng = random.new(seed * Level.all.size + Int(level))
   Storm { moorings: ropes, solution } = narrow_storm(level, max_draws, edit rng)
-  start = Beach.new(ropes, tide_behind(solution, level))
+  start = Beach.new(ropes, ordinary_tide(solution, level))
   proof plan.winning_plan_saves(start, solution)
   Puzzle { start, solution }
-}
-
-// Returns the same tangle on this kind of tide, with the old fisher's best way as its solution.
-pub fn Puzzle.on_tide(self, kind: TideKind) -> Puzzle {
-  claim result.start.moorings == @start.moorings and result.start.tide.is_no_later_than(@start.tide)
-  claim if kind is :ordinary { result.start == @start }
-  claim if kind is :middling {
-    spring = @on_spring_tide().start.tide
-    spring.is_no_later_than(result.start.tide)
-      and way_back.is_middling(result.start.tide, @start, spring)
-  }
-
-  claim if kind is :spring { result == @on_spring_tide() }
-  claim if has_way_back(@start) { is_best_way(result.start, result.solution) }
-  claim terminates
-  claim never panics except ["deep recursion"]
-
-  match kind {
-    :ordinary => @on_own_tide()
-    :middling => @under(way_back.middling_tide(@start, @on_spring_tide().start.tide))
-    :spring => @on_spring_tide()
-  }
-}
-
-// On the middling tide, no row floods sooner than on the spring tide, or later than on the
-// ordinary.
-pub proof fn middling_lies_between(made: Puzzle) {
-  claim made.on_tide(:spring).start.tide.is_no_later_than(made.on_tide(:middling).start.tide)
-  claim made.on_tide(:middling).start.tide.is_no_later_than(made.on_tide(:ordinary).start.tide)
-}
-
-fn Puzzle.on_spring_tide(self) -> Puzzle {
-  if way_back.spring_tide(@start) is some(tide) { @under(tide) } else { @on_own_tide() }
-}
-
-fn Puzzle.under(self, take tide: Tide) -> Puzzle {
-  start = Beach.new(@start.moorings, tide)
-  solution = way_back.best_way(start) else return @on_own_tide()
-  Puzzle { start, solution }
-}
-
-fn Puzzle.on_own_tide(self) -> Puzzle {
-  // The storm's reversal is a way back, so none of these searches should come up empty. Falling
-  // back on it keeps every tangle one that can be saved, whatever they do.
-  Puzzle { start: @start, solution: way_back.best_way(@start) else @solution }
 }
 
 // On any tide, every tangle has a way back from minute 0, and its solution is a best way.
@@ -119,7 +77,7 @@ pub fn solution_is_best(level: Level, seed: Seed, kind: TideKind) -> Bool {
   proof way_law.ways_join(made.start, made.solution, played, [], played.minute)
   proof way_law.is_a_way(made.start, way_law.Way { moves: made.solution }, played.minute)
   best = made.on_tide(kind)
-  way_back.best_way(best.start) == best.solution
+  best_way(best.start) == best.solution
 }
 
 // There's a crossing between each of the top `lines` rows and the next, so none can be coiled.
@@ -366,36 +324,4 @@ fn undoing(move: Move) -> Move? {
     :put_down => :pick_up
     :pull | :coil => none
   }
-}
-
-// Floods each row a little after the solution, which works upward, has coiled its line.
-fn tide_behind(solution: [Move], level: Level) -> Tide {
-  claim result.floods_at.size == solution.count_of(:coil)
-  claim plan.beats_tide(solution, 0, result.floods_at)
-
-  Tide.new(
-    coiling_minutes(solution)
-      .map(minute => minute + level.spare_minutes + minute * level.spare_percent / 100)
-  )
-}
-
-// For each row, the minute at which the solution has coiled its line.
-fn coiling_minutes(solution: [Move]) -> List<Size> {
-  claim result.map(minute => Int(minute)) == plan.coiled_at(solution, 0)
-  claim every minute in result { minute <= solution.size }
-  claim every low in 0..result.size {
-    every high in 0..low { result[low] < result[high] }
-  }
-
-  var minute = 0, found = List<Size>()
-  for at, move in solution {
-    invariant plan.coiled_at(solution, 0)
-      == plan.coiled_at(solution[at..], minute) + found.map(coiled => Int(coiled))
-    invariant 0 <= minute <= at and every coiled in found { coiled <= minute }
-
-    minute += beach.minutes_for(move)
-    if move is :coil { found.insert(0, minute) }
-  }
-
-  found
 }

@@ -26,35 +26,13 @@ test "a seed that a player has noted still gives the same beach" {
   expect start.tide.floods_at == [64, 62, 57, 47, 36, 25, 14]
 }
 
-// Folds the tangles and tides of a beach's first ten seeds into one number.
-fn fingerprint(level: Level) -> Int {
-  var numbers = List<Int>()
-  for seed in 0..10 {
-    made = puzzle(level, Seed(seed))
-    numbers += made.start.moorings.crossings.map(crossing => 2 * crossing.gap + Int(crossing.top))
-    for kind in TideKind.all {
-      numbers += made.on_tide(kind).start.tide.floods_at.map(minute => Int(minute))
-    }
-  }
-
-  var folded = 0
-  for number in numbers { folded = (folded * 131 + number) % 1_000_000_007 }
-  folded
-}
-
-test "seeds keep the tangles and the three tides that they've always had" {
-  set_time_limit(120s)
-  expect Level.all.map(level => fingerprint(level))
-    == [851482376, 181173375, 453114121, 182137463, 415432586, 403037902, 266395453, 230896920]
-}
-
 test "when every draw is too wide, a gentle storm blows instead" {
   var rng = random.new(7)  // Its first hurricane takes 17 columns.
   gentle = narrow_storm(:hurricane, 1, edit rng)
   expect gentle.moorings.rows() == 7
   expect gentle.moorings.crossings == crossings_of("0^ 0^ 1^ 1^ 2^ 2^ 3^ 3^ 4^ 4^ 5^ 5^")
 
-  start = Beach.new(gentle.moorings, tide_behind(gentle.solution, :hurricane))
+  start = Beach.new(gentle.moorings, ordinary_tide(gentle.solution, :hurricane))
   expect saves_every_boat(start, gentle.solution)
 }
 
@@ -136,17 +114,4 @@ test "the first beaches leave time to work in any order, and to pull after every
     works_from: each(Heading.all),
     pulls_each_time: true,
   }) == 100
-}
-
-test "the middling tide lies between the other two, on the same tangle, and can be beaten" (
-  level: Level,
-  seed: Seed,
-) {
-  made = puzzle(level, seed)
-  (middling, spring) = (made.on_tide(:middling), made.on_tide(:spring))
-  expect middling.start.moorings == made.start.moorings
-  expect saves_every_boat(middling.start, middling.solution)
-  for row, minute in middling.start.tide.floods_at {
-    expect spring.start.tide.floods_at[row] <= minute <= made.start.tide.floods_at[row]
-  }
 }

@@ -1,9 +1,9 @@
 // Switching tides from the keyboard, and playing on the harder ones.
 import ./app { App }
-import ./beach { TideKind }
 import ./keyboard {
   follow_hints, minutes_shown, prompt_after, prompt_on, type_into, watch_replay, winning_keys,
 }
+import ./storm { TideKind }
 
 test "t goes from ordinary to middling to spring and back, on the same tangle" {
   var app = App.new(:breeze, 1)

@@ -1,4 +1,4 @@
-// The old fisher's search for his best way. NOTES.md and way_law say what a way back is.
+// The old fisher's search for his best way. README.md and way_law say what a way back is.
 //
 // It plays every way back at once on copies of the real beach, a minute at a time, so the first to
 // save the beach is a best way.
@@ -57,61 +57,14 @@ pub fn best_way(start: Beach) -> List<Move>? {
   done.moves
 }
 
-// Returns the spring tide for a beach at minute 0, or none if there's no way back.
-//
-// A row can't flood before its line is coiled. Flooding it later never helps, since it only takes
-// away the free step up. So the spring tide is one that follows at the fisher's heels.
-pub fn spring_tide(start: Beach) -> Tide? {
+// Floods each row in the minute that its line is coiled, and returns the tide of the way back that
+// then finishes soonest, or none if there's no way back. tides.stet makes this the spring tide.
+pub fn tide_at_his_heels(start: Beach) -> Tide? {
   claim if result is some(tide) { tide.is_no_later_than(start.tide) }
   claim terminates
   claim never panics except ["deep recursion"]
 
   first_to_finish(start, :at_his_heels)?.beach.tide
-}
-
-// Returns the middling tide for a beach at minute 0 of its ordinary one.
-//
-// Halfway doesn't always leave a way back. The spring tide counts on the free step out of each row
-// as it floods, and a row that floods a little later takes that step away. Then the water waits.
-pub fn middling_tide(start: Beach, spring: Tide) -> Tide {
-  proved require spring.is_no_later_than(start.tide)
-  claim result.is_no_later_than(start.tide) and spring.is_no_later_than(result)
-  claim is_middling(result, start, spring)
-  claim result == start.tide or has_way_back(Beach.new(start.moorings, result))
-
-  halfway = spring.halfway_to(start.tide)
-  if leaves_a_way(start, halfway) { return halfway }
-
-  // A row is only brought forward if that leaves a way back, so there's one at every step.
-  var tide = start.tide
-  for row in reverse 0..start.moorings.rows() {
-    invariant halfway.is_no_later_than(tide) and tide.is_no_later_than(start.tide)
-    invariant tide == start.tide or has_way_back(Beach.new(start.moorings, tide))
-
-    for minute in halfway.floods_at[row]..tide.floods_at[row] {
-      var trial = Beach.new(start.moorings, tide)
-      if trial.hasten_flood(Row(row), minute) and best_way(trial) is not none {
-        tide = trial.tide
-        break
-      }
-    }
-  }
-
-  tide
-}
-
-// No row floods sooner than halfway, and each floods just then if that leaves a way back.
-pub spec fn is_middling(tide: Tide, ordinary: Beach, spring: Tide) -> Bool {
-  every halfway: Tide {
-    if halfway.is_halfway_between(spring, ordinary.tide) {
-      halfway.is_no_later_than(tide)
-        and if has_way_back(Beach.new(ordinary.moorings, halfway)) { tide == halfway }
-    }
-  }
-}
-
-fn leaves_a_way(start: Beach, tide: Tide) -> Bool {
-  best_way(Beach.new(start.moorings, tide)) is not none
 }
 
 // Returns the trail that saves the beach soonest, or none if the tide ends them all.

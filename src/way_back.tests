@@ -1,9 +1,8 @@
 import random
 import ./moorings { Moorings }
-import ./playing { played, straight_beach }
+import ./playing { Crossings, played, straight_beach, tide_from }
 import ./storm { Level, Seed }
-import ./tangle { Heading, Pass }
-import ./way_model { finish_by, first_tide_with_a_way, middling_floods_for, soonest_finish }
+import ./way_model { finish_by, soonest_finish }
 
 // Expects a way back just if the model has one, and one that's as quick.
 fn check_against_model(start: Beach) {
@@ -54,14 +53,6 @@ test "after mistakes, there's a way back just when the model has one, and it's a
   }
 }
 
-type Crossings = List<(Heading, Pass)> where it.size <= 7
-
-fn tide_from(soonest: Size, spare: [u8; 4]) -> Tide {
-  var floods_at: List<Size> = [soonest + spare[3] % 8]
-  for row in 0..3 { floods_at.insert(0, floods_at[0] + 1 + spare[row] % 4) }
-  Tide.new(floods_at)
-}
-
 test "and so with any tangle that's left unpulled, under any tide" (
   crossings: Crossings,
   spare: [u8; 4],
@@ -89,95 +80,4 @@ test "a saved beach needs no moves, and a lost one has no way back" {
   start = straight_beach([9, 2])
   expect best_way(played(start, [:walk(:down), :coil, :coil])) == []
   expect best_way(played(start, [:coil, :walk(:down)])) is none
-}
-
-fn spring_floods(level: Level, seed: Seed) -> List<Size> {
-  storm.puzzle(level, seed).on_tide(:spring).start.tide.floods_at
-}
-
-test spring_floods {
-  :breeze, 1           => [6, 5]
-  :squall, 1           => [9, 8, 4]
-  :gale, 1             => [22, 21, 20, 14, 6]
-  :violent, 4294967295 => [35, 34, 33, 32, 24, 14, 8]
-  :hurricane, 2        => [44, 43, 42, 36, 28, 18, 12]
-}
-
-test "the spring tide is the first of all tides to leave a way back" {
-  start = storm.puzzle(each(:breeze, :squall), each(0, 1, 2, 3, 4, 5)).start
-  expect spring_tide(start)?.floods_at == first_tide_with_a_way(start)
-}
-
-// Four lines with a few crossings, under an ordinary tide that leaves little choice, or none.
-fn hurried_beach(crossings: Crossings, spare: [u8; 4]) -> Beach {
-  var ropes = played(Moorings.new(4), [:pick_up])
-  for (heading, pass) in crossings.first_items(5) {
-    ropes.play(:cross(heading, pass)) catch _ {}
-  }
-
-  Beach.new(ropes, tide_from(2, spare))
-}
-
-test "and so under an ordinary tide that leaves little choice, or none" (
-  crossings: Crossings,
-  spare: [u8; 4],
-) {
-  start = hurried_beach(crossings, spare)
-  expect spring_tide(start)?.floods_at == first_tide_with_a_way(start)
-}
-
-test "on a spring tide, the best way coils each line in its row's last minute" (
-  level: Level,
-  seed: Seed,
-) {
-  made = storm.puzzle(level, seed).on_tide(:spring)
-  var later = copy made.start
-  for move in made.solution {
-    if move is :coil { expect later.minutes_left(later.moorings.fisher) == 1 }
-    later.play(move)
-  }
-
-  expect finish_by(made.start, made.solution) == made.start.tide.floods_at[0]
-}
-
-fn middling_floods(level: Level, seed: Seed) -> List<Size> {
-  made = storm.puzzle(level, seed)
-  middling_tide(made.start, made.on_tide(:spring).start.tide).floods_at
-}
-
-test middling_floods {
-  :breeze, 1           => [16, 13]
-  :squall, 1           => [16, 14, 8]
-  :near_gale, 1        => [19, 17, 12, 7]
-  :violent, 4294967295 => [42, 41, 38, 32, 24, 15, 8]
-  :hurricane, 2        => [54, 52, 49, 42, 32, 21, 13]
-}
-
-test "the water waits where halfway would leave no way back" {
-  made = storm.puzzle(:hurricane, 4)
-  halfway = made.start.tide.halfway_to(made.on_tide(:spring).start.tide)
-  expect halfway.floods_at == [54, 52, 48, 40, 33, 22, 11] and not leaves_a_way(made.start, halfway)
-  expect middling_floods(:hurricane, 4) == [54, 52, 48, 41, 33, 22, 11]
-}
-
-test "a row that waits can hold up the rows above it" {
-  // Halfway is 54, 52, 48, 42, 31, 20, 9.
-  expect middling_floods(:hurricane, 109) == [55, 54, 50, 42, 31, 20, 9]
-}
-
-test "the model waits for the same minutes" {
-  made = storm.puzzle(:storm, 35)
-  spring = made.on_tide(:spring).start.tide
-  floods_at = middling_floods(:storm, 35)
-  expect floods_at != spring.halfway_to(made.start.tide).floods_at
-  expect floods_at == middling_floods_for(made.start, spring.floods_at)
-}
-
-test "the middling tide agrees with the model, under an ordinary tide that leaves little choice" (
-  crossings: Crossings,
-  spare: [u8; 4],
-) {
-  start = hurried_beach(crossings, spare)
-  spring = spring_tide(start) else return
-  expect middling_tide(start, spring).floods_at == middling_floods_for(start, spring.floods_at)
 }

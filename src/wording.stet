@@ -1,9 +1,10 @@
 // What the game says to the player around the beach.
 import ./app { App, News }
-import ./beach { TideKind }
+import ./beach
 import ./boats { Boat }
 import ./hint { Hint }
 import ./moorings { Move, Refusal }
+import ./storm { TideKind }
 import ./tangle { Row }
 
 pub const game_name = "Over and Under"
