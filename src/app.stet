@@ -1,4 +1,6 @@
 // The state of the game, and what the player can do to it. This knows nothing about keys or cells.
+part app_proofs
+
 import ./beach { Beach, follows, saves }
 import ./hint { Hint, hint_for }
 import ./moorings { Move, Refusal }
@@ -239,70 +241,6 @@ pub fn App.ask_for_hint(edit self) {
   @hint = hint_for(@beach, @past)
 }
 
-// After a move that takes time, and any moves after that, taking back their minutes gives exactly
-// the beach from before, with the same moves left to take back.
-pub fn moves_can_be_taken_back(start: App, first: Move, later: [Move]) -> Bool {
-  claim result
-  claim terminates
-
-  var app = copy start
-  app.play(first)
-  if app.beach.minute == start.beach.minute { return true }
-  for move in later { app.play(move) }
-
-  while app.beach.minute > start.beach.minute {
-    invariant (start.past + [start.beach]).is_prefix_of(app.past + [app.beach])
-    decreases app.beach.minute
-
-    app.take_back()
-  }
-
-  app.beach == start.beach and app.past == start.past
-}
-
-// Wherever the player is, doing what each hint says saves every boat, and only the first hint can
-// say to take back.
-pub fn following_hints_saves(start: App) -> Bool {
-  claim result
-  claim terminates
-
-  var app = copy start
-  app.ask_for_hint()
-  if app.hint is :take_back(minutes) {
-    for taken in 0..minutes {
-      invariant app.past + [app.beach]
-        == (start.past + [start.beach])[..start.past.size + 1 - taken]
-
-      app.take_back()
-    }
-
-    app.ask_for_hint()
-  }
-
-  while app.hint is :next(move) {
-    invariant app.hint is some(:next(_) | :nothing_left)
-    decreases max(app.beach.tide.floods_at[0] - app.beach.minute, 0)
-
-    make_hinted_move(edit app, move)
-    app.ask_for_hint()
-  }
-
-  app.hint is :nothing_left and app.beach.outcome() is :saved
-}
-
-// The player picks up or puts down an end first, if the move needs it.
-fn make_hinted_move(edit app: App, move: Move) {
-  proved require outlook.can_finish_after(app.beach, move), app.beach.outcome() is not :saved
-  claim outlook.can_finish(app.beach) and app.beach.tide == (old app).beach.tide
-  claim app.beach.minute == (old app).beach.minute + 1 <= app.beach.tide.floods_at[0]
-
-  if move is :cross(_, _) { app.play(:pick_up) }
-  if move is :walk(_) { app.play(:put_down) }
-  prove outlook.outlook_of(app.beach) == outlook.outlook_of((old app).beach)
-  proof outlook.keeps_a_way(app.beach, move)
-  app.play(move)
-}
-
 // Leaves this beach for a fresh one of the same size, and keeps it if it's past minute 0.
 fn App.start_afresh(edit self, seed: Seed, tide_kind: TideKind) {
   claim @level == old @level and @seed == seed and @tide_kind == tide_kind
@@ -335,27 +273,6 @@ pub fn App.new_storm(edit self) {
   claim is_left(old self, self)
 
   @start_afresh(@seed +% 1, @tide_kind)
-}
-
-// However the player leaves a beach that they've worked on, taking back gives it back exactly.
-pub fn fresh_start_can_be_taken_back(start: App) -> Bool {
-  claim if start.beach.minute > 0 { result }
-
-  var restarted = copy start, renewed = copy start, switched = copy start
-  restarted.restart()
-  renewed.new_storm()
-  switched.switch_tide()
-  takes_back_to(restarted, start)
-    and takes_back_to(renewed, start)
-    and takes_back_to(switched, start)
-}
-
-fn takes_back_to(take app: App, start: App) -> Bool {
-  app.take_back()
-  (app.level, app.seed, app.tide_kind) == (start.level, start.seed, start.tide_kind)
-    and app.beach == start.beach
-    and app.past == start.past
-    and app.facing() == start.facing()
 }
 
 pub fn App.next_level(self) -> Level? { Level.all.get(Int(@level) + 1) }

@@ -1,7 +1,7 @@
 // Makes a puzzle by playing it backward. The storm takes up the lines one by one, from the top of
 // the beach down, and tangles each into those above it by the fisher's own moves. Reversing those
 // moves frees the lowest line first. tides.stet times the water to follow behind.
-part tides
+part storm_proofs, tides
 
 import random { Rng }
 import ./beach { Beach, Tide, saves }
@@ -58,50 +58,9 @@ pub fn puzzle(level: Level, seed: Seed) -> Puzzle {
   Puzzle { start, solution }
 }
 
-// On any tide, every tangle has a way back from minute 0, and its solution is a best way.
-pub fn solution_is_best(level: Level, seed: Seed, kind: TideKind) -> Bool {
-  claim succeeds and result
-
-  made = puzzle(level, seed)
-  var played = copy made.start
-  for at, move in made.solution {
-    invariant is_winning(played, made.solution[at..])
-    invariant leads_to(made.start, made.solution[..at], played)
-
-    spec before = played
-    proof plan.keeps_winning(before, made.solution[at..])
-    played.play(move)
-    proof plan.steps_back(before, made.solution[at..], played)
-  }
-
-  proof way_law.ways_join(made.start, made.solution, played, [], played.minute)
-  proof way_law.is_a_way(made.start, way_law.Way { moves: made.solution }, played.minute)
-  best = made.on_tide(kind)
-  best_way(best.start) == best.solution
-}
-
 // There's a crossing between each of the top `lines` rows and the next, so none can be coiled.
 spec fn is_each_line_caught(crossings: [Crossing], lines: Int) -> Bool {
   every gap in 0..lines - 1 { uses_gap(crossings, gap) }
-}
-
-// Whichever function made a puzzle, its solution wins when it's played against the tide.
-pub proof fn solution_wins(made: Puzzle) { claim saves_every_boat(made.start, made.solution) }
-
-pub fn saves_every_boat(start: Beach, moves: [Move]) -> Bool {
-  claim if saves(start, moves) { result }
-  claim terminates
-  claim never panics except ["deep recursion"]
-
-  var played = copy start
-  for at, move in moves {
-    // What's left of a solution saves the beach that it has reached.
-    invariant if saves(start, moves) { saves(played, moves[at..]) }
-
-    played.play(move) catch _ { return false }
-  }
-
-  played.outcome() is :saved
 }
 
 // `solution` has the fisher's answer to each of the storm's moves, the latest first.

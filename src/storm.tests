@@ -36,7 +36,7 @@ test "when every draw is too wide, a gentle storm blows instead" {
   expect saves_every_boat(start, gentle.solution)
 }
 
-test "the check refuses a solution that's unfinished, illegal or late" {
+test "moves that are unfinished, illegal or late don't count as saving every boat" {
   made = puzzle(:hurricane, 1)
   dawdling: List<Move> = [:walk(:down), :walk(:up)]
   expect not saves_every_boat(made.start, made.solution[..made.solution.size - 1])
