@@ -19,21 +19,16 @@ pub type News =
 // The old fisher's best way, being shown on a beach apart from the player's.
 pub data Replay { beach: Beach, moves_made: Size }
 
-pub type App {
+// The player's work on one puzzle. This is all that's kept of a beach that they leave.
+pub type Work {
   pub readonly level: Level,
   pub readonly seed: Seed,
   pub readonly tide_kind: TideKind,
   pub readonly puzzle: Puzzle,
   pub readonly beach: Beach,
-  pub readonly news: News? = none,
-  pub readonly hint: Hint? = none,
-  pub readonly replay: Replay? = none,
-  pub readonly is_help_open: Bool = false,
   heading: Heading = :down,
   // The beach before each move that took time, so the tide limits how many there are.
   past: List<Beach> = [],
-  // The game as it stood when the player last started afresh from past minute 0.
-  kept: Box<App>? = none,
 }
   claim @puzzle == storm.puzzle(@level, @seed).on_tide(@tide_kind)
   // There's a beach to go back to for every minute that has passed, and the tide never changes.
@@ -41,127 +36,135 @@ pub type App {
   claim every minute, earlier in @past {
     earlier.minute == minute and earlier.tide == @beach.tide and earlier.outcome() is :unfinished
   }
-  // Only one beach is kept.
-  claim if @kept is some(kept) { kept.kept is none }
+
+pub type App {
+  pub readonly work: Work,
+  pub readonly news: News? = none,
+  pub readonly hint: Hint? = none,
+  pub readonly replay: Replay? = none,
+  pub readonly is_help_open: Bool = false,
+  // The work as it stood when the player last started afresh from past minute 0.
+  kept: Work? = none,
+}
   // A hint that's showing is right for the position as it is now.
-  claim if @hint is some(shown) { shown.is_right_for(@beach, @past) }
+  claim if @hint is some(shown) { shown.is_right_for(@work.beach, @work.past) }
   // What's left of the solution wins the replay's beach.
   claim if @replay is some(replay) {
-    replay.moves_made <= @puzzle.solution.size
-      and saves(replay.beach, @puzzle.solution[replay.moves_made..])
+    replay.moves_made <= @work.puzzle.solution.size
+      and saves(replay.beach, @work.puzzle.solution[replay.moves_made..])
   }
   // Whatever the player does, their beach changes only by a legal move, by taking back, by bringing
   // back the kept one or by starting afresh. Only a beach that's saved can be left and not kept.
   claim every method {
-    has_same_work(old self, self)
+    is_untouched(old self, self)
       or is_taken_back(old self, self)
       or is_brought_back(old self, self)
-      or is_left(old self, self)
+      or is_started_afresh(old self, self)
       or is_gone_on(old self, self)
       or any move: Move { is_played(old self, move, self) }
   }
 
-spec fn has_same_puzzle(before: App, after: App) -> Bool {
+spec fn has_same_puzzle(before: Work, after: Work) -> Bool {
   after.level == before.level
     and after.seed == before.seed
     and after.tide_kind == before.tide_kind
     and after.puzzle == before.puzzle
 }
 
-// The player has the same beach, and the same moves to take back.
-spec fn has_same_beach(before: App, after: App) -> Bool {
-  has_same_puzzle(before, after) and after.beach == before.beach and after.past == before.past
-}
-
-pub spec fn has_same_work(before: App, after: App) -> Bool {
-  has_same_beach(before, after) and after.kept == before.kept
+// The beach, the moves to take back and the kept beach are as they were. The fisher may have
+// turned.
+pub spec fn is_untouched(before: App, after: App) -> Bool {
+  after.work == Work { ..before.work, heading: after.work.heading } and after.kept == before.kept
 }
 
 // The move was made if it's legal, and otherwise it cost nothing.
 spec fn is_played(before: App, move: Move, after: App) -> Bool {
-  if not before.beach.allows(move) { return has_same_work(before, after) }
-  has_same_puzzle(before, after)
+  (was, now) = (before.work, after.work)
+  if not was.beach.allows(move) { return is_untouched(before, after) }
+  has_same_puzzle(was, now)
     and after.kept == before.kept
-    and follows(before.beach, move, after.beach)
-    and after.past
-      == if move is :pick_up | :put_down { before.past } else { before.past + [before.beach] }
+    and follows(was.beach, move, now.beach)
+    and now.past == if move is :pick_up | :put_down { was.past } else { was.past + [was.beach] }
 }
 
 spec fn is_taken_back(before: App, after: App) -> Bool {
-  has_same_puzzle(before, after)
-    and before.past == after.past + [after.beach]
+  has_same_puzzle(before.work, after.work)
+    and before.work.past == after.work.past + [after.work.beach]
     and after.kept == before.kept
 }
 
-// `later` has the beach just as `left` had it, down to the way that the fisher faces.
-spec fn is_as_left(left: App, later: App) -> Bool {
-  has_same_beach(left, later) and later.heading == left.heading
-}
-
 spec fn is_brought_back(before: App, after: App) -> Bool {
-  before.beach.minute == 0
-    and before.kept is some(kept)
-    and is_as_left(kept.value, after)
+  before.work.beach.minute == 0
+    and before.kept == after.work
     and after.kept is none
     and after.news == :brought_back
 }
 
-// The player has started afresh, and the beach that they left is kept if it was past minute 0.
-spec fn is_left(before: App, after: App) -> Bool {
+// The beach that the player left is kept, if it was past minute 0.
+spec fn is_started_afresh(before: App, after: App) -> Bool {
   is_fresh(after)
-    and if before.beach.minute > 0 {
-      after.kept is some(kept) and is_as_left(before, kept.value)
+    and if before.work.beach.minute > 0 {
+      after.kept == before.work
     } else {
       after.kept == before.kept
     }
 }
 
 spec fn is_gone_on(before: App, after: App) -> Bool {
-  before.beach.outcome() is :saved and is_fresh(after) and after.kept is none
+  before.work.beach.outcome() is :saved and is_fresh(after) and after.kept is none
 }
 
 spec fn is_fresh(app: App) -> Bool {
-  app.beach == app.puzzle.start and app.past.is_empty() and app.replay is none and app.hint is none
+  app.work.beach == app.work.puzzle.start
+    and app.work.past.is_empty()
+    and app.replay is none
+    and app.hint is none
 }
 
 pub fn App.new(level: Level, seed: Seed, tide_kind: TideKind = :ordinary) -> App {
-  claim result.level == level and result.seed == seed and result.tide_kind == tide_kind
+  claim result.work.level == level
+    and result.work.seed == seed
+    and result.work.tide_kind == tide_kind
   claim is_fresh(result) and result.kept is none
 
   // A seed has the same tangle on every tide.
-  claim result.beach.moorings == storm.puzzle(level, seed).start.moorings
+  claim result.work.beach.moorings == storm.puzzle(level, seed).start.moorings
 
   puzzle = storm.puzzle(level, seed).on_tide(tide_kind)
-  App { level, seed, tide_kind, puzzle, beach: puzzle.start }
+  App { work: Work { level, seed, tide_kind, puzzle, beach: puzzle.start } }
 }
 
 // Returns the way that the fisher would carry the line that's in hand. That's the way last chosen,
 // unless there's only a line to cross on the other side.
 pub fn App.facing(self) -> Heading? {
-  claim if result is some(heading) { @beach.allows(:cross(heading, :over)) }
-  claim if @beach.allows(:cross(@heading, :over)) { result == @heading }
-  claim if @beach.allows(:cross(@heading.opposite(), :over)) { result is not none }
+  claim if result is some(heading) { @work.beach.allows(:cross(heading, :over)) }
+  claim if @work.beach.allows(:cross(@work.heading, :over)) { result == @work.heading }
+  claim if @work.beach.allows(:cross(@work.heading.opposite(), :over)) { result is not none }
 
-  if not @beach.moorings.is_carrying or @beach.outcome() is not :unfinished { return none }
-  [@heading, @heading.opposite()].first_where(heading => @has_line_toward(heading))
+  if not @work.beach.moorings.is_carrying or @work.beach.outcome() is not :unfinished {
+    return none
+  }
+
+  [@work.heading, @work.heading.opposite()].first_where(heading => @has_line_toward(heading))
 }
 
 fn App.has_line_toward(self, heading: Heading) -> Bool {
-  @beach.moorings.next_row(heading) is some(row) and not @beach.moorings.is_coiled[row]
+  ropes = @work.beach.moorings
+  ropes.next_row(heading) is some(row) and not ropes.is_coiled[row]
 }
 
 // Walks with empty hands. With a line in hand it only turns, since over or under is still to
 // choose.
 pub fn App.head(edit self, heading: Heading) {
-  claim @heading == heading
-  claim if (old @beach).moorings.is_carrying {
-    has_same_work(old self, self)
+  claim @work.heading == heading
+  claim if (old @work.beach).moorings.is_carrying {
+    is_untouched(old self, self)
   } else {
     is_played(old self, :walk(heading), self)
   }
 
-  @heading = heading
-  if not @beach.moorings.is_carrying { return @play(:walk(heading)) }
+  @work.heading = heading
+  if not @work.beach.moorings.is_carrying { return @play(:walk(heading)) }
   @news = if @has_line_toward(heading) { none } else { :refused(:no_line_to_cross) }
 }
 
@@ -170,132 +173,140 @@ pub fn App.cross(edit self, pass: Pass) {
   claim if (old self).facing() is some(heading) {
     is_played(old self, :cross(heading, pass), self)
   } else {
-    has_same_work(old self, self)
+    is_untouched(old self, self)
   }
 
-  @heading = @facing() else @heading
-  @play(:cross(@heading, pass))
+  @work.heading = @facing() else @work.heading
+  @play(:cross(@work.heading, pass))
 }
 
 pub fn App.pick_up_or_put_down(edit self) {
   claim is_played(
     old self,
-    if (old @beach).moorings.is_carrying { :put_down } else { :pick_up },
+    if (old @work.beach).moorings.is_carrying { :put_down } else { :pick_up },
     self,
   )
 
-  @play(if @beach.moorings.is_carrying { :put_down } else { :pick_up })
+  @play(if @work.beach.moorings.is_carrying { :put_down } else { :pick_up })
 }
 
 pub fn App.play(edit self, move: Move) {
   claim is_played(old self, move, self)
-  claim (@news is some(:refused(_))) == not (old @beach).allows(move)
-  claim @hint == if @beach.minute > (old @beach).minute { none } else { old @hint }
+  claim (@news is some(:refused(_))) == not (old @work.beach).allows(move)
+  claim @hint == if @work.beach.minute > (old @work.beach).minute { none } else { old @hint }
   claim never panics except ["deep recursion"]
 
-  before = copy @beach
-  @beach.play(move) catch refusal {
+  before = copy @work.beach
+  @work.beach.play(move) catch refusal {
     @news = :refused(refusal)
     return
   }
 
   @news = match move {
-    :pull => :slid_free(before.moorings.crossings.size - @beach.moorings.crossings.size)
+    :pull => :slid_free(before.moorings.crossings.size - @work.beach.moorings.crossings.size)
     :coil => :coiled(before.moorings.fisher)
     :walk(_) | :cross(_, _) | :pick_up | :put_down => none
   }
 
   proof if @hint is some(shown) and move is :pick_up | :put_down {
-    hint.stays_right(shown, before, move, @beach, @past)
+    hint.stays_right(shown, before, move, @work.beach, @work.past)
   }
 
-  if @beach.minute > before.minute {
-    @past.push(before)
+  if @work.beach.minute > before.minute {
+    @work.past.push(before)
     @hint = none
   }
 }
 
 // Turns the clock back by one minute. At minute 0, it brings back the kept beach.
 pub fn App.take_back(edit self) {
-  claim if (old @beach).minute > 0 {
+  claim if (old @work.beach).minute > 0 {
     is_taken_back(old self, self)
   } else if old @kept is not none {
     is_brought_back(old self, self)
   } else {
-    has_same_work(old self, self)
+    is_untouched(old self, self)
   }
 
   @news = none
-  if @past.pop() is some(earlier) {
-    (@beach, @hint) = (earlier, none)
+  if @work.past.pop() is some(earlier) {
+    (@work.beach, @hint) = (earlier, none)
   } else if @kept.take() is some(kept) {
-    self = App { ..kept.value, news: :brought_back, hint: none }
+    self = App { work: kept, news: :brought_back }
   } else {
     @news = :nothing_to_take_back
   }
 }
 
 pub fn App.ask_for_hint(edit self) {
-  claim self == App { ..old self, hint: hint_for(@beach, @past) }
+  claim self == App { ..old self, hint: hint_for(@work.beach, @work.past) }
 
-  @hint = hint_for(@beach, @past)
+  @hint = hint_for(@work.beach, @work.past)
 }
 
 // Leaves this beach for a fresh one of the same size, and keeps it if it's past minute 0.
 fn App.start_afresh(edit self, seed: Seed, tide_kind: TideKind) {
-  claim @level == old @level and @seed == seed and @tide_kind == tide_kind
-  claim is_left(old self, self)
+  claim @work.level == old @work.level and @work.seed == seed and @work.tide_kind == tide_kind
+  claim is_started_afresh(old self, self)
 
   var kept = @kept.take()
-  if @beach.minute > 0 { kept = Box.of(self) }
-  self = App { ..App.new(@level, seed, tide_kind), kept }
+  if @work.beach.minute > 0 { kept = @work }
+  self = App { ..App.new(@work.level, seed, tide_kind), kept }
 }
 
 pub fn App.restart(edit self) {
-  claim has_same_puzzle(old self, self) and is_left(old self, self)
+  claim has_same_puzzle(old @work, @work) and is_started_afresh(old self, self)
 
-  @start_afresh(@seed, @tide_kind)
+  @start_afresh(@work.seed, @work.tide_kind)
 }
 
 // Starts the same tangle afresh on the next tide.
 pub fn App.switch_tide(edit self) {
-  claim @level == old @level and @seed == old @seed
-  claim (old @tide_kind, @tide_kind) is (:ordinary, :middling)
+  claim @work.level == old @work.level and @work.seed == old @work.seed
+  claim (old @work.tide_kind, @work.tide_kind) is (:ordinary, :middling)
     | (:middling, :spring)
     | (:spring, :ordinary)
-  claim is_left(old self, self)
+  claim is_started_afresh(old self, self)
 
-  @start_afresh(@seed, TideKind.all.get(Int(@tide_kind) + 1) else :ordinary)
+  @start_afresh(@work.seed, TideKind.all.get(Int(@work.tide_kind) + 1) else :ordinary)
 }
 
 pub fn App.new_storm(edit self) {
-  claim @level == old @level and @seed != old @seed and @tide_kind == old @tide_kind
-  claim is_left(old self, self)
+  claim @work.level == old @work.level
+    and @work.seed != old @work.seed
+    and @work.tide_kind == old @work.tide_kind
+  claim is_started_afresh(old self, self)
 
-  @start_afresh(@seed +% 1, @tide_kind)
+  @start_afresh(@next_seed(), @work.tide_kind)
 }
 
-pub fn App.next_level(self) -> Level? { Level.all.get(Int(@level) + 1) }
+fn App.next_seed(self) -> Seed { @work.seed +% 1 }
+
+pub fn App.next_level(self) -> Level? { Level.all.get(Int(@work.level) + 1) }
 
 // Goes on from a beach that has been saved. After the last, there's always another hurricane.
 pub fn App.go_on(edit self) {
-  claim @tide_kind == old @tide_kind
-  claim if (old @beach).outcome() is :saved {
-    Int(@level) == min(Int(old @level) + 1, Level.all.size - 1) and is_gone_on(old self, self)
+  claim @work.tide_kind == old @work.tide_kind
+  claim if (old @work.beach).outcome() is :saved {
+    Int(@work.level) == min(Int(old @work.level) + 1, Level.all.size - 1)
+      and is_gone_on(old self, self)
   } else {
     self == old self
   }
 
-  if @beach.outcome() is not :saved { return }
-  if @next_level() is some(level) { self = App.new(level, @seed, @tide_kind) } else { @new_storm() }
-  @kept = none
+  if @work.beach.outcome() is not :saved { return }
+  self = if @next_level() is some(level) {
+    App.new(level, @work.seed, @work.tide_kind)
+  } else {
+    App.new(@work.level, @next_seed(), @work.tide_kind)
+  }
 }
 
 pub fn App.start_replay(edit self) {
   claim self == App { ..old self, replay: @replay }
-  claim @replay is some(replay) and replay.beach == @puzzle.start and replay.moves_made == 0
+  claim @replay is some(replay) and replay.beach == @work.puzzle.start and replay.moves_made == 0
 
-  @replay = Replay { beach: @puzzle.start, moves_made: 0 }
+  @replay = Replay { beach: @work.puzzle.start, moves_made: 0 }
 }
 
 pub fn App.stop_replay(edit self) {
@@ -308,7 +319,7 @@ pub fn App.stop_replay(edit self) {
 pub fn App.next_in_replay(self) -> Move? {
   claim if @replay is some(replay) and result is none { replay.beach.outcome() is :saved }
 
-  @puzzle.solution.get(try @replay?.moves_made)
+  @work.puzzle.solution.get(try @replay?.moves_made)
 }
 
 pub fn App.advance_replay(edit self) {

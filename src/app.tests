@@ -14,13 +14,13 @@ type Step =
   | stop_replay
 
 // A beach as the player knows it, with the ones that taking back would give.
-data Work { level: Level, seed: Seed, tide: TideKind, now: Beach, earlier: List<Beach> }
+data ModelWork { level: Level, seed: Seed, tide: TideKind, now: Beach, earlier: List<Beach> }
 
-fn Work.new(level: Level, seed: Seed, tide: TideKind) -> Work {
-  Work { level, seed, tide, now: storm.puzzle(level, seed).on_tide(tide).start, earlier: [] }
+fn ModelWork.new(level: Level, seed: Seed, tide: TideKind) -> ModelWork {
+  ModelWork { level, seed, tide, now: storm.puzzle(level, seed).on_tide(tide).start, earlier: [] }
 }
 
-type Model { work: Work, kept: Work? = none }
+type Model { work: ModelWork, kept: ModelWork? = none }
 
 fn Model.play(edit self, move: Move) {
   before = copy @work.now
@@ -38,11 +38,11 @@ fn Model.take_back(edit self) {
 
 fn Model.start_afresh(edit self, seed: Seed, tide: TideKind) {
   if @work.now.minute > 0 { @kept = @work }
-  @work = Work.new(@work.level, seed, tide)
+  @work = ModelWork.new(@work.level, seed, tide)
 }
 
 fn check_against_model(level: Level, steps: [Step]) {
-  var app = App.new(level, 1), model = Model { work: Work.new(level, 1, :ordinary) }
+  var app = App.new(level, 1), model = Model { work: ModelWork.new(level, 1, :ordinary) }
   for step in steps {
     (seed, tide) = (model.work.seed, model.work.tide)
     match step {
@@ -54,7 +54,7 @@ fn check_against_model(level: Level, steps: [Step]) {
         app.take_back()
         model.take_back()
       }
-      :take_back_all => for _ in 0..=app.beach.minute {
+      :take_back_all => for _ in 0..=app.work.beach.minute {
         app.take_back()
         model.take_back()
       }
@@ -72,11 +72,15 @@ fn check_against_model(level: Level, steps: [Step]) {
       }
       :win_and_go_on => {
         app.restart()
-        for move in copy app.puzzle.solution { app.play(move) }
+        for move in copy app.work.puzzle.solution { app.play(move) }
         app.go_on()
         next = Level.all.get(Int(model.work.level) + 1)
         model = Model {
-          work: Work.new(next else :hurricane, if next is none { seed + 1 } else { seed }, tide),
+          work: ModelWork.new(
+            next else :hurricane,
+            if next is none { seed + 1 } else { seed },
+            tide,
+          ),
         }
       }
       :ask_for_hint => app.ask_for_hint()
@@ -85,12 +89,12 @@ fn check_against_model(level: Level, steps: [Step]) {
       :stop_replay => app.stop_replay()
     }
 
-    expect model.work == Work {
-      level: app.level,
-      seed: app.seed,
-      tide: app.tide_kind,
-      now: app.beach,
-      earlier: app.past,
+    expect model.work == ModelWork {
+      level: app.work.level,
+      seed: app.work.seed,
+      tide: app.work.tide_kind,
+      now: app.work.beach,
+      earlier: app.work.past,
     }
   }
 }
@@ -134,9 +138,9 @@ test "and so when the player often starts afresh and takes back" {
 test "taking back a crossing puts the end back in hand, even if it was put down since" {
   var app = App.new(:squall, 1)
   app.pick_up_or_put_down()
-  holding = copy app.beach
+  holding = copy app.work.beach
   app.cross(:over)
   app.pick_up_or_put_down()
   app.take_back()
-  expect app.beach == holding
+  expect app.work.beach == holding
 }

@@ -12,9 +12,9 @@ test "the help fits the screen, and the game waits behind it" {
   var app = App.new(:breeze, 1)
   screen = type_into(edit app, "?j")
   expect screen.contains("The storm has") and screen.contains("Press Enter")
-  expect app.beach.minute == 0
+  expect app.work.beach.minute == 0
   expect not type_into(edit app, each("\r", "?", " ") + "j").contains("The storm has")
-  expect app.beach.minute == 1
+  expect app.work.beach.minute == 1
 }
 
 test "the help explains h and t, and doesn't hide which tide it is" {

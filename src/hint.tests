@@ -11,8 +11,8 @@ fn ask(edit app: App) -> Hint {
 
 // Picks up or puts down an end first, if the move needs it.
 fn make(edit app: App, move: Move) {
-  if move is :cross(_, _) and not app.beach.moorings.is_carrying { app.play(:pick_up) }
-  if move is :walk(_) and app.beach.moorings.is_carrying { app.play(:put_down) }
+  if move is :cross(_, _) and not app.work.beach.moorings.is_carrying { app.play(:pick_up) }
+  if move is :walk(_) and app.work.beach.moorings.is_carrying { app.play(:put_down) }
   app.play(move)
 }
 
@@ -23,12 +23,12 @@ fn follow_hints(edit app: App) {
   }
 
   while ask(edit app) is :next(move) {
-    minute = app.beach.minute
+    minute = app.work.beach.minute
     make(edit app, move)
-    expect app.beach.minute == minute + 1
+    expect app.work.beach.minute == minute + 1
   }
 
-  expect app.hint is :nothing_left and app.beach.outcome() is :saved
+  expect app.hint is :nothing_left and app.work.beach.outcome() is :saved
 }
 
 // Mostly crossings, which are seldom pulled, so that a pull has more to free than was undone.
@@ -51,7 +51,7 @@ const blunders: [Move] = [
 fn wandered(level: Level, seed: Seed, tide: TideKind) -> App {
   var app = App.new(level, seed, tide), rng = random.new(Int(seed))
   for _ in 0..rng.below(4) {
-    way = best_way(app.beach) else []
+    way = best_way(app.work.beach) else []
     for move in way.first_items(rng.below(12)) { app.play(move) }
     for _ in 0..rng.below(6) { make(edit app, blunders[rng.below(blunders.size)]) }
   }
@@ -72,19 +72,19 @@ test "he takes back to the latest minute that has a way, and finishes soonest fr
   (level, tide) = (each(Level.all[..4]), each(TideKind.all))
   for seed in 0..15 {
     var app = wandered(level, Seed(seed), tide), model = copy app
-    while soonest_finish(model.beach) is none { model.take_back() }
-    minutes = app.beach.minute - model.beach.minute
+    while soonest_finish(model.work.beach) is none { model.take_back() }
+    minutes = app.work.beach.minute - model.work.beach.minute
     expect (ask(edit app) == :take_back(minutes)) == (minutes > 0)
 
     follow_hints(edit app)
-    expect app.beach.minute == soonest_finish(model.beach)
+    expect app.work.beach.minute == soonest_finish(model.work.beach)
   }
 }
 
 test "following the hints from minute 0 takes as long as the replay" {
   var app = App.new(each(Level.all), 2, each(TideKind.all))
   follow_hints(edit app)
-  expect app.beach.minute == app.puzzle.solution.sum(move => minutes_for(move))
+  expect app.work.beach.minute == app.work.puzzle.solution.sum(move => minutes_for(move))
 }
 
 test "a hint that outlasts picking up or putting down is the one that he'd give afresh" (

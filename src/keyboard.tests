@@ -60,7 +60,9 @@ pub table keys_for(move: Move) -> Str {
   :coil                 => "c"
 }
 
-pub fn winning_keys(app: App) -> Text { app.puzzle.solution.map(move => keys_for(move)).join("") }
+pub fn winning_keys(app: App) -> Text {
+  app.work.puzzle.solution.map(move => keys_for(move)).join("")
+}
 
 // Runs the replay to its end, and returns the screen.
 pub fn watch_replay(edit app: App) -> Text {
@@ -71,12 +73,12 @@ pub fn watch_replay(edit app: App) -> Text {
 
 // The boat whose line ends in this row.
 fn boat_ending_in(app: App, row: Int) -> Str {
-  Boat.all[tangle.line_ending_in(app.beach.moorings.crossings, tangle.Row(row))].title
+  Boat.all[tangle.line_ending_in(app.work.beach.moorings.crossings, tangle.Row(row))].title
 }
 
 // Reads a hint that names a move, and returns the keys that a player would press for it.
 pub fn keys_for_hint(app: App, hint: Str) -> Text {
-  (row, is_carrying) = (app.beach.moorings.fisher, app.beach.moorings.is_carrying)
+  (row, is_carrying) = (app.work.beach.moorings.fisher, app.work.beach.moorings.is_carrying)
   words = hint.strip_prefix("The old fisher says: ") else panic("he named no move: {hint}")
   match words.trim_suffix(".").words().list() {
     ["walk", way] => (if is_carrying { " " } else { "" }) + if way == "up" { "k" } else { "j" }
@@ -94,7 +96,7 @@ pub fn keys_for_hint(app: App, hint: Str) -> Text {
 
 // Does what each hint on the screen says until the beach is saved, and returns the last screen.
 pub fn follow_hints(edit app: App) -> Text {
-  while app.beach.outcome() is not :saved {
+  while app.work.beach.outcome() is not :saved {
     hint = prompt_after(edit app, "h")
     _ = type_into(edit app, keys_for_hint(app, hint))
   }

@@ -120,23 +120,23 @@ test "a new tangle can be followed whole, from each end to its boat" (
   var app = App.new(level, seed)
   screen = screen_after(edit app, "", if is_wide { (140, 40) } else { (80, 24) })
   expect screen.find("┄") is none
-  check_screen(screen, app.beach)
+  check_screen(screen, app.work.beach)
 }
 
 test "the screen shows the beach before each move of a solution" {
   var app = App.new(each(:squall, :hurricane), 2)
-  for move in copy app.puzzle.solution {
-    check_screen(screen_after(edit app, ""), app.beach)
+  for move in copy app.work.puzzle.solution {
+    check_screen(screen_after(edit app, ""), app.work.beach)
     app.play(move)
   }
 }
 
 test "the screen shows the beach whatever is typed" {
-  var app = App.new(each(Level.all), 4), rng = random.new(Int(app.level))
+  var app = App.new(each(Level.all), 4), rng = random.new(Int(app.work.level))
   for _ in 0..25 {
     screen = screen_after(edit app, drawn_keys(edit rng))
-    if app.beach.outcome() is :unfinished {
-      check_screen(screen, app.beach)
+    if app.work.beach.outcome() is :unfinished {
+      check_screen(screen, app.work.beach)
     } else {
       app.take_back()
     }
@@ -144,11 +144,11 @@ test "the screen shows the beach whatever is typed" {
 }
 
 test "however a tangle grows, it's shown whole for as long as the screen has room" {
-  var app = App.new(each(Level.all), 5), rng = random.new(Int(app.level))
+  var app = App.new(each(Level.all), 5), rng = random.new(Int(app.work.level))
   columns = each(80, 83, 101, 200)
   var screen = screen_after(edit app, " ", (columns, 24))
-  while app.beach.outcome() is :unfinished {
-    check_screen(screen, app.beach)
+  while app.work.beach.outcome() is :unfinished {
+    check_screen(screen, app.work.beach)
     screen = screen_after(edit app, if rng.chance(0.5) { "o" } else { "u" }, (columns, 24))
   }
 }
@@ -168,9 +168,9 @@ test "after o the line in hand is drawn on top, and after u beneath" {
 test "a tangle that outgrows the screen keeps its outer crossings in view" {
   var app = App.new(:breeze, 1)
   screen = screen_after(edit app, " " + "oou".repeat(5))
-  check_screen(screen, app.beach)
+  check_screen(screen, app.work.beach)
 
-  expect app.beach.moorings.crossings.size == 17
+  expect app.work.beach.moorings.crossings.size == 17
   expect screen.follow(0).is_cut and screen.follow(0).meetings.size == 14
 }
 

@@ -1,7 +1,7 @@
 // What the screen shows, and what each key does.
 import extra/term_ui as ui
 import extra/tui { Style }
-import ./app { App, has_same_work }
+import ./app { App, is_untouched }
 import ./help
 import ./scene { Scene }
 import ./storm { Level }
@@ -21,11 +21,11 @@ const working_columns = 3
 // This runs again after every key or timer, so it changes the state only inside a handler.
 pub fn show(edit app: App) {
   // During a replay, no key and no tick of a timer touches the player's own work.
-  claim if (old app).replay is not none { has_same_work(old app, app) }
+  claim if (old app).replay is not none { is_untouched(old app, app) }
 
   if ui.is_pressed(:char('q')) { ui.quit() }
   ui.with_size((columns, rows) => {
-    min_rows = scene.height_for(app.level.lines) + text_rows
+    min_rows = scene.height_for(app.work.level.lines) + text_rows
     if columns < min_columns or rows < min_rows {
       return ui.text(
         "This beach needs a terminal of {min_columns} by {min_rows}. Enlarge it, or press q to quit."
@@ -64,12 +64,12 @@ fn run_replay(edit app: App) {
 }
 
 fn show_beach(app: App) {
-  beach = if app.replay is some(replay) { replay.beach } else { app.beach }
+  beach = if app.replay is some(replay) { replay.beach } else { app.work.beach }
   ui.row(() => {
-    ui.label(" {wording.title(app.tide_kind)} ", style: Style { bold: true })
-    ui.label(" Beach {Int(app.level) + 1} of {Level.all.size}: {app.level.title}")
+    ui.label(" {wording.title(app.work.tide_kind)} ", style: Style { bold: true })
+    ui.label(" Beach {Int(app.work.level) + 1} of {Level.all.size}: {app.work.level.title}")
     ui.spacer()
-    ui.label("seed {app.seed}  minute {beach.minute} ")
+    ui.label("seed {app.work.seed}  minute {beach.minute} ")
   })
 
   // The timer's only job is to make the view run again, so that the waves roll.
@@ -77,7 +77,7 @@ fn show_beach(app: App) {
   picture = Scene {
     beach,
     facing: facing_shown(app),
-    min_columns: tangle.column_count(app.puzzle.start.moorings.crossings) + working_columns,
+    min_columns: tangle.column_count(app.work.puzzle.start.moorings.crossings) + working_columns,
     swell: ui.elapsed().ms() / wave_period.ms(),
   }
 

@@ -13,13 +13,13 @@ test "with a line in hand, an arrow only turns the fisher, and the prompt names 
   screen = type_into(edit app, " j")
   expect screen.contains("Carry Puffin's line down across Petrel's") and screen.contains("▼")
   expect type_into(edit app, "k").contains("no line to cross that way")
-  expect app.beach.minute == 0
+  expect app.work.beach.minute == 0
 }
 
 test "the fisher keeps going the same way, and turns at the last line" {
   var app = App.new(:squall, 1)
   _ = type_into(edit app, " ou")
-  expect app.beach.moorings.fisher == 2 and app.facing() == :up
+  expect app.work.beach.moorings.fisher == 2 and app.facing() == :up
   expect type_into(edit app, "uop").contains("4 crossings slide free")
 }
 
@@ -62,9 +62,10 @@ test "a pull after a trip over two lines and straight back leaves the tangle of 
     each((Level.severe, 30, "jj ookoop", 7, 11), (Level.near_gale, 0, "jjj koojoop", 8, 6))
 
   var app = App.new(level, Seed(seed))
-  expect type_into(edit app, keys).contains("4 crossings slide free") and app.beach.minute == minute
-  expect app.beach.moorings.crossings == app.puzzle.start.moorings.crossings
-  expect app.beach.moorings.crossings.size == count
+  expect type_into(edit app, keys).contains("4 crossings slide free")
+    and app.work.beach.minute == minute
+  expect app.work.beach.moorings.crossings == app.work.puzzle.start.moorings.crossings
+  expect app.work.beach.moorings.crossings.size == count
 }
 
 test "a trip that's part of a longer walk counts for nothing in the pull" {
@@ -74,10 +75,11 @@ test "a trip that's part of a longer walk counts for nothing in the pull" {
   )
 
   var app = App.new(level, Seed(seed)), direct = copy app
-  expect type_into(edit app, keys).contains("4 crossings slide free") and app.beach.minute == minute
+  expect type_into(edit app, keys).contains("4 crossings slide free")
+    and app.work.beach.minute == minute
   _ = type_into(edit direct, without_trip)
-  expect app.beach.moorings.crossings == direct.beach.moorings.crossings
-  expect app.beach.moorings.crossings.size == count
+  expect app.work.beach.moorings.crossings == direct.work.beach.moorings.crossings
+  expect app.work.beach.moorings.crossings.size == count
 }
 
 // Saving and losing a beach
@@ -91,12 +93,12 @@ test "Enter leads through all eight beaches, but only from one that's saved" {
   var app = App.new(:breeze, 5)
   for level in Level.all {
     _ = type_into(edit app, "\r")
-    expect app.level == level and app.seed == 5
+    expect app.work.level == level and app.work.seed == 5
     expect type_into(edit app, winning_keys(app)).contains("matches the old fisher")
     _ = type_into(edit app, "\r")
   }
 
-  expect app.level is :hurricane and app.seed == 6 and app.beach.minute == 0
+  expect app.work.level is :hurricane and app.work.seed == 6 and app.work.beach.minute == 0
 }
 
 test "coiling the top line first can beat the old fisher" {
@@ -110,7 +112,7 @@ test "a beach can be saved just as its lower row floods, and the fisher steps cl
   var app = App.new(:breeze, 1)
   screen = type_into(edit app, " uopcj" + "kj".repeat(8) + "c")
   expect report_on(screen) == "Every line is coiled, in 22 minutes! The old fisher needs 7."
-  expect app.beach.minutes_left(1) == 0 and is_fisher_beside(:puffin, screen)
+  expect app.work.beach.minutes_left(1) == 0 and is_fisher_beside(:puffin, screen)
 }
 
 test "winning on a spring tide leaves the fisher just above the water, and so does the replay" {
@@ -147,15 +149,15 @@ test "a lost beach leaves the fisher where they stood, and waits for a move to b
 test "s shows the solution, and leaves the player's own work as it was" {
   var app = App.new(:gale, 1), session = ui.Session.new(keyboard.usual_size), screen = ""
   _ = type_into(edit app, " o")
-  own = copy app.beach
+  own = copy app.work.beach
   session.send_keys("sou")
-  for _ in 0..=app.puzzle.solution.size + 1 {
+  for _ in 0..=app.work.puzzle.solution.size + 1 {
     screen = keyboard.render(edit session, edit app).text()
     session.advance(replay_period)
   }
 
   expect screen.contains("has saved every boat") and screen.count("(@)") == 5
-  expect type_into(edit app, "s").contains("minute 1") and app.beach == own
+  expect type_into(edit app, "s").contains("minute 1") and app.work.beach == own
 }
 
 test "Escape leaves the replay too" {
@@ -189,7 +191,7 @@ test "the replay tells each of the old fisher's moves in turn" {
 test "the replay says on which side the old fisher passes" {
   var app = App.new(:gale, 1)
   app.start_replay()
-  for move in copy app.puzzle.solution {
+  for move in copy app.work.puzzle.solution {
     screen = type_into(edit app, "")
     expect screen.contains("fisher steps over") == (move is :cross(_, :over))
     expect screen.contains("fisher ducks under") == (move is :cross(_, :under))
@@ -227,7 +229,7 @@ test "h does nothing during the replay" {
 test "a terminal that's too small is told so, and the game waits" {
   var app = App.new(:hurricane, 1)
   expect type_into(edit app, "j", each((79, 24), (80, 21))).contains("80 by 22")
-  expect app.beach.minute == 0
+  expect app.work.beach.minute == 0
 }
 
 test "the longest seed doesn't run into the beach's name" {
@@ -238,14 +240,14 @@ test "the longest seed doesn't run into the beach's name" {
 test "the title gives the beach, the seed and the minute apart, all through any beach" {
   level = each(Level.all)
   var app = App.new(level, each(0, Seed.max_value()), each(TideKind.all))
-  for move in copy app.puzzle.solution {
+  for move in copy app.work.puzzle.solution {
     app.play(move)
     screen = type_into(edit app, "")
     title = screen.lines()[0]
     expect title.contains(" Beach {Int(level) + 1} of 8: ") and title.contains(" {level.title}  ")
-    expect title.contains("Middling tide") == (app.tide_kind is :middling)
-    expect title.contains("Spring tide") == (app.tide_kind is :spring)
-    expect title.ends_with("  seed {app.seed}  minute {app.beach.minute}")
+    expect title.contains("Middling tide") == (app.work.tide_kind is :middling)
+    expect title.contains("Spring tide") == (app.work.tide_kind is :spring)
+    expect title.ends_with("  seed {app.work.seed}  minute {app.work.beach.minute}")
   }
 }
 

@@ -33,9 +33,9 @@ test "he sees that a boat will be lost before it is" {
   var app = App.new(:gale, 1, :spring)
   expect minutes_shown(type_into(edit app, "")) == [22, 21, 20, 14, 6]
   expect prompt_after(edit app, "jj jujopch").starts_with("The old fisher says: ")
-  expect app.beach.minute == 6
+  expect app.work.beach.minute == 6
   expect prompt_after(edit app, "k ku j jopch").contains("Take back 4 minutes")
-  expect app.beach.minute == 12 and app.beach.outcome() is :unfinished
+  expect app.work.beach.minute == 12 and app.work.beach.outcome() is :unfinished
   _ = type_into(edit app, "zzzz")
   expect follow_hints(edit app).contains("in 22 minutes")
 }
@@ -47,12 +47,12 @@ test "with a boat adrift, he gives the fewest minutes to take back" {
   expect screen.contains("no way from here. Take back 4 minutes,")
 
   _ = type_into(edit app, "zzzz")
-  while not app.beach.moorings.is_coiled[3] {
+  while not app.work.beach.moorings.is_coiled[3] {
     hint = prompt_after(edit app, "h")
     _ = type_into(edit app, keys_for_hint(app, hint))
   }
 
-  expect app.beach.minute == 9 and follow_hints(edit app).contains("in 20 minutes")
+  expect app.work.beach.minute == 9 and follow_hints(edit app).contains("in 20 minutes")
 }
 
 test "a hint doesn't count on the kept beach" {

@@ -8,20 +8,20 @@ const beach_is_back = "Your beach is back"
 test "z takes back a minute at a time, even the one that lost a boat" {
   var app = App.new(:gale, 1)
   _ = type_into(edit app, " o " + "jk".repeat(20))
-  minutes = app.beach.minute
+  minutes = app.work.beach.minute
   _ = type_into(edit app, each("z", "\x7f"))
-  expect app.beach.outcome() is :unfinished and app.beach.minute == minutes - 1
+  expect app.work.beach.outcome() is :unfinished and app.work.beach.minute == minutes - 1
   expect type_into(edit app, "z".repeat(minutes)).contains("no move to take back")
-  expect app.beach.moorings.crossings == app.puzzle.start.moorings.crossings
+  expect app.work.beach.moorings.crossings == app.work.puzzle.start.moorings.crossings
 }
 
 test "r brings back the same tangle, and n another" {
   var app = App.new(:hurricane, each(1, Seed.max_value()))
-  start = copy app.beach
+  start = copy app.work.beach
   _ = type_into(edit app, " oopr")
-  expect app.beach == start
+  expect app.work.beach == start
   _ = type_into(edit app, "n")
-  expect app.beach != start and app.level is :hurricane
+  expect app.work.beach != start and app.work.level is :hurricane
 }
 
 test "whatever is typed, r starts a beach that can be won" (level: Level, choices: List<u8>) {
@@ -31,20 +31,20 @@ test "whatever is typed, r starts a beach that can be won" (level: Level, choice
   expect not type_into(edit app, typed).contains("…")
   _ = type_into(edit app, "r")
   _ = type_into(edit app, winning_keys(app))
-  expect app.beach.outcome() is :saved
+  expect app.work.beach.outcome() is :saved
 }
 
 test "z brings back the beach that r, n or t left, and then takes back its moves" {
   (key, seed, minutes) = each(("n", 2, [30, 26, 15]), ("r", 1, [23, 20, 12]), ("t", 1, [16, 14, 8]))
   var app = App.new(:squall, 1)
   _ = type_into(edit app, "j ju")
-  left = copy app.beach
-  expect minutes_shown(type_into(edit app, key)) == minutes and app.seed == Seed(seed)
+  left = copy app.work.beach
+  expect minutes_shown(type_into(edit app, key)) == minutes and app.work.seed == Seed(seed)
 
   screen = type_into(edit app, "z")
   expect screen.contains("seed 1  minute 2") and minutes_shown(screen) == [21, 18, 10]
   expect screen.contains(beach_is_back) and screen.contains("Carry Puffin's line up")
-  expect app.beach == left and app.tide_kind is :ordinary
+  expect app.work.beach == left and app.work.tide_kind is :ordinary
   expect left.moorings.crossings.size == 5 and left.moorings.fisher == 2
 
   expect type_into(edit app, "z").contains("seed 1  minute 1")
@@ -81,7 +81,7 @@ test "the kept beach outlasts a fresh start at minute 0, and moves that are take
 test "only the latest beach that was left is kept" {
   var app = App.new(:squall, 1)
   expect type_into(edit app, "j jurjrz").contains("minute 1")
-  expect app.beach.moorings.crossings.size == 4
+  expect app.work.beach.moorings.crossings.size == 4
   expect type_into(edit app, "z").contains("minute 0")
   expect type_into(edit app, "z").contains("no move to take back")
 }

@@ -7,17 +7,17 @@ import ./storm { TideKind }
 
 test "t goes from ordinary to middling to spring and back, on the same tangle" {
   var app = App.new(:breeze, 1)
-  ropes = copy app.beach.moorings
+  ropes = copy app.work.beach.moorings
   expect minutes_shown(type_into(edit app, "")) == [26, 22]
 
   var screen = type_into(edit app, "jt")
-  expect minutes_shown(screen) == [16, 13] and app.beach.moorings == ropes
+  expect minutes_shown(screen) == [16, 13] and app.work.beach.moorings == ropes
   expect screen.contains("Middling tide") and screen.contains("minute 0")
 
   // z brings back whichever tide was last left past minute 0.
   (keys, kept) = each(("t", [25, 21]), ("jt", [15, 12]))
   screen = type_into(edit app, keys)
-  expect minutes_shown(screen) == [6, 5] and app.beach.moorings == ropes
+  expect minutes_shown(screen) == [6, 5] and app.work.beach.moorings == ropes
   expect screen.contains("Spring tide") and screen.contains("minute 0")
 
   expect minutes_shown(type_into(edit app, "t")) == [26, 22]
@@ -28,7 +28,7 @@ test "a beach can be saved on the spring tide that t led to, and Enter keeps to 
   var app = App.new(:breeze, 1)
   var screen = type_into(edit app, "jtjt uop jc")
   expect screen.contains("Petrel's line is coiled") and screen.contains("minute 5")
-  expect app.beach.moorings.fisher == 0
+  expect app.work.beach.moorings.fisher == 0
   expect type_into(edit app, "c").contains("in 6 minutes! That matches the old fisher.")
 
   screen = type_into(edit app, "\r")
@@ -41,7 +41,8 @@ test "r and n keep the tide, and so does Enter after the last beach" {
   kind = each(TideKind.all)
   var app = App.new(:hurricane, 1, kind)
   _ = type_into(edit app, each("jr", "jn", winning_keys(app) + "\r"))
-  expect app.beach == App.new(:hurricane, app.seed, kind).beach and app.tide_kind == kind
+  expect app.work.beach == App.new(:hurricane, app.work.seed, kind).work.beach
+    and app.work.tide_kind == kind
 }
 
 test "a beach that's saved offers t for the next harder tide, as well as Enter" {

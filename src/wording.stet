@@ -45,9 +45,9 @@ pub fn report(app: App) -> Text {
   // A beach can be brought back saved or lost. There's then no room for the verdict as well.
   is_back = app.news is :brought_back
   opening = if is_back { "Your beach is back. " } else { "" }
-  match app.beach.outcome() {
+  match app.work.beach.outcome() {
     :saved => {
-      coiled = "{opening}Every line is coiled, in {app.beach.minute} minutes!"
+      coiled = "{opening}Every line is coiled, in {app.work.beach.minute} minutes!"
       if is_back { coiled } else { "{coiled} {verdict(app)}" }
     }
     :adrift(row) =>
@@ -70,9 +70,9 @@ fn narration(move: Move?) -> Text {
 }
 
 fn verdict(app: App) -> Text {
-  par = app.puzzle.solution.sum(move => beach.minutes_for(move))
-  if app.beach.minute < par { return "That beats the old fisher's {par}." }
-  if app.beach.minute == par {
+  par = app.work.puzzle.solution.sum(move => beach.minutes_for(move))
+  if app.work.beach.minute < par { return "That beats the old fisher's {par}." }
+  if app.work.beach.minute == par {
     "That matches the old fisher."
   } else {
     "The old fisher needs {par}."
@@ -83,8 +83,8 @@ fn verdict(app: App) -> Text {
 pub fn prompt(app: App) -> Text {
   if app.replay is not none { return "Press s to go back to your own work." }
   if app.hint is some(hint) { return hint_text(app, hint) }
-  match app.beach.outcome() {
-    :saved => ways_on(app.next_level() is none, app.tide_kind)
+  match app.work.beach.outcome() {
+    :saved => ways_on(app.next_level() is none, app.work.tide_kind)
     :adrift(_) => "Press z to take a move back, or r to start this beach again."
     :unfinished => next_step(app)
   }
@@ -108,7 +108,7 @@ fn hint_text(app: App, hint: Hint) -> Text {
 }
 
 fn instruction(app: App, move: Move) -> Text {
-  ropes = app.beach.moorings
+  ropes = app.work.beach.moorings
   here = end_in(app, ropes.fisher)
   match move {
     :walk(heading) => "walk {heading}"
@@ -123,7 +123,7 @@ fn instruction(app: App, move: Move) -> Text {
 }
 
 fn next_step(app: App) -> Text {
-  ropes = app.beach.moorings
+  ropes = app.work.beach.moorings
   if ropes.is_coiled[ropes.fisher] { return "Walk on to another line." }
   here = end_in(app, ropes.fisher)
   if ropes.is_clear(ropes.fisher) { return "{here}'s line is clear. Press c to coil it." }
@@ -135,5 +135,5 @@ fn next_step(app: App) -> Text {
 }
 
 fn end_in(app: App, row: Row) -> Str {
-  Boat.in_row(tangle.line_ending_in(app.beach.moorings.crossings, row)).title
+  Boat.in_row(tangle.line_ending_in(app.work.beach.moorings.crossings, row)).title
 }
