@@ -99,7 +99,7 @@ fn check_against_model(level: Level, steps: [Step]) {
   }
 }
 
-// Each fresh start on a late beach takes a search for its tide.
+// Each fresh start on a late beach takes a search for its tide, so these games are short.
 type Steps = List<Step> where it.size <= 32
 
 test "the game agrees with a plain list of beaches, and one that's kept" (
@@ -110,29 +110,73 @@ test "the game agrees with a plain list of beaches, and one that's kept" (
   check_against_model(level, steps)
 }
 
-// Steps that are drawn evenly seldom leave a beach past minute 0 and then take back as far as it.
-test "and so when the player often starts afresh and takes back" {
-  choices: List<Step> = [
-    :play(:walk(:down)),
-    :play(:walk(:down)),
-    :play(:pick_up),
-    :play(:cross(:down, :under)),
-    :play(:cross(:up, :over)),
-    :play(:pull),
-    :take_back,
-    :take_back,
-    :take_back_all,
-    :restart,
-    :new_storm,
-    :switch_tide,
-    :win_and_go_on,
-    :ask_for_hint,
-  ]
+// Leaves out the fresh starts, except at every sixteenth step.
+fn seldom_afresh(steps: [Step]) -> List<Step> {
+  var left = List<Step>()
+  for at, step in steps {
+    if at % 16 == 0 or step is not :restart | :new_storm | :switch_tide | :win_and_go_on {
+      left.push(step)
+    }
+  }
 
+  left
+}
+
+test "and so in a game of any length that seldom starts afresh" (level: Level, steps: List<Step>) {
+  set_time_limit(120s)
+  check_against_model(level, seldom_afresh(steps))
+}
+
+// Steps that are drawn evenly seldom leave a beach past minute 0 and then take back as far as it.
+const likely_steps: [Step] = [
+  :play(:walk(:down)),
+  :play(:walk(:down)),
+  :play(:pick_up),
+  :play(:cross(:down, :under)),
+  :play(:cross(:up, :over)),
+  :play(:pull),
+  :take_back,
+  :take_back,
+  :take_back_all,
+  :restart,
+  :new_storm,
+  :switch_tide,
+  :win_and_go_on,
+  :ask_for_hint,
+]
+
+fn drawn_steps(choices: [Step], count: Size, edit rng: random.Rng) -> List<Step> {
+  List.filled_by(count, _ => choices[rng.below(choices.size)])
+}
+
+test "and so when the player often starts afresh and takes back" {
   var rng = random.new(1)
   for _ in 0..100 {
-    check_against_model(:breeze, List.filled_by(25, _ => choices[rng.below(choices.size)]))
+    check_against_model(:breeze, drawn_steps(likely_steps, 25, edit rng))
   }
+}
+
+// Nor do they get far into a beach, since they take back more often than they move.
+test "and so for 512 steps that are mostly moves, on every beach" {
+  set_time_limit(120s)
+  level = each(Level.all)
+  var moves: List<Step> = [
+    :play(:pick_up),
+    :play(:put_down),
+    :play(:pull),
+    :play(:coil),
+    :take_back,
+  ]
+  for heading in Heading.all {
+    moves += [:play(:walk(heading)), :play(:cross(heading, :over)), :play(:cross(heading, :under))]
+  }
+
+  var rng = random.new(Int(level)), steps = List<Step>()
+  for _ in 0..16 {
+    steps += drawn_steps(moves, 30, edit rng) + drawn_steps(likely_steps, 2, edit rng)
+  }
+
+  check_against_model(level, steps)
 }
 
 test "taking back a crossing puts the end back in hand, even if it was put down since" {
