@@ -1,4 +1,5 @@
-// Why crossings that were walked back all go in a pull. Only claims use this.
+// Why crossings that were walked back all go in a pull. Only claims use this. The game runs
+// the functions of the same names in loops.
 part loop_order
 
 import ./rope_law { at_ends, past }

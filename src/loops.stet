@@ -1,21 +1,25 @@
 // Strikes out the crossings that have been walked back. A pull does this first, and the old fisher
 // goes by what's left.
-import ./loop_law { left_to_undo, undone_at }
+//
+// Each function is proved to compute the spec function of the same name, in loop_law or slack.
+// Those are written apart from these on purpose, so that one slip can't change both.
+import ./loop_law
 import ./rope_law { at_ends }
-import ./tangle { Crossing, Gap, are_apart, uses_gap }
+import ./slack
+import ./tangle { Crossing, are_apart }
 
 // Returns the crossings that haven't been walked back, each as it was drawn.
-pub fn not_undone(crossings: [Crossing]) -> List<Crossing> {
-  claim result == left_to_undo(crossings)
+pub fn left_to_undo(crossings: [Crossing]) -> List<Crossing> {
+  claim result == loop_law.left_to_undo(crossings)
   claim at_ends(result) == at_ends(crossings)
 
   // Trips go first. One that undid a crossing and made it again would otherwise move that crossing
   // down the list, and the rest of a pull goes by the list's order.
-  without_loops(without_trips(crossings))
+  after_loops(after_trips(crossings))
 }
 
 // Strikes out each crossing that was followed straight away by its opposite, and so on outward.
-fn without_trips(crossings: [Crossing]) -> List<Crossing> {
+fn after_trips(crossings: [Crossing]) -> List<Crossing> {
   claim result == loop_law.after_trips(crossings)
   claim at_ends(result) == at_ends(crossings)
 
@@ -24,7 +28,7 @@ fn without_trips(crossings: [Crossing]) -> List<Crossing> {
     invariant left == loop_law.after_trips(crossings[..at])
     invariant at_ends(left) == at_ends(crossings[..at])
 
-    if left.last() is some(last) and walks_back(crossing, last) {
+    if left.last() is some(last) and are_opposite(last, crossing) {
       proof rope_law.loop_slides_off(at_ends(left[..left.size - 1]), last, crossing)
       _ = left.pop()
     } else {
@@ -36,7 +40,7 @@ fn without_trips(crossings: [Crossing]) -> List<Crossing> {
 }
 
 // Strikes out loose loops, though other lines may have been crossed while they were made.
-fn without_loops(crossings: [Crossing]) -> List<Crossing> {
+fn after_loops(crossings: [Crossing]) -> List<Crossing> {
   claim result == loop_law.after_loops(crossings)
   claim at_ends(result) == at_ends(crossings)
 
@@ -47,7 +51,7 @@ fn without_loops(crossings: [Crossing]) -> List<Crossing> {
     // What's left so far is the same rope as the crossings that it came from.
     invariant at_ends(left) == at_ends(crossings[..at])
 
-    if undone_by(left, crossing) is some(inner) {
+    if undone_at(left, crossing) is some(inner) {
       proof loop_law.undoing_slides_off(left, crossing)
       left.remove(inner)
     } else {
@@ -59,13 +63,16 @@ fn without_loops(crossings: [Crossing]) -> List<Crossing> {
 }
 
 // Finds the crossing that `added` walks back, which has to be the outermost on both of its rows.
-pub fn undone_by(to_undo: [Crossing], added: Crossing) -> Int? {
-  claim result == undone_at(to_undo, added)
+pub fn undone_at(to_undo: [Crossing], added: Crossing) -> Int? {
+  claim result == loop_law.undone_at(to_undo, added)
 
   at = try to_undo.find_last_where(crossing => not are_apart(crossing.gap, added.gap))
-  if walks_back(added, to_undo[at]) { at } else { none }
+  if are_opposite(to_undo[at], added) { at } else { none }
 }
 
-fn walks_back(later: Crossing, earlier: Crossing) -> Bool {
-  later.gap == earlier.gap and later.top != earlier.top
+// Either one walks the other back.
+fn are_opposite(a: Crossing, b: Crossing) -> Bool {
+  claim result == slack.are_opposite(a, b)
+
+  a.gap == b.gap and a.top != b.top
 }

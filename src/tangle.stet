@@ -2,7 +2,7 @@
 //
 // Lines lie along the rows of the beach, with row 0 at the top. Each is tied to a boat on the left,
 // and has a free end on the right. A tangle is the list of their crossings, from the boats outward.
-import ./loop_law { left_to_undo }
+import ./loop_law
 import ./loops
 import ./rope_law { at_ends, past }
 import ./slack {
@@ -51,7 +51,9 @@ pub spec fn uses_gap(crossings: [Crossing], gap: Int) -> Bool {
 
 // This says that what a pull leaves depends only on the crossings that are left to undo. It says
 // nothing about which of those go.
-pub spec fn after_pull(crossings: [Crossing]) -> [Crossing] { after_tugs(left_to_undo(crossings)) }
+pub spec fn after_pull(crossings: [Crossing]) -> [Crossing] {
+  after_tugs(loop_law.left_to_undo(crossings))
+}
 
 pub spec fn after_tugs(to_undo: [Crossing]) -> [Crossing] {
   opaque
@@ -90,7 +92,7 @@ pub fn tightened(crossings: [Crossing]) -> List<Crossing> {
   // What was walked back has to go before anything slides. A tug could redraw the way out of a
   // trip, and the way back would then no longer undo it.
   proof if is_tight(crossings) { loop_law.rest_is_left_to_undo(crossings, 0) }
-  tugged_tight(loops.not_undone(crossings))
+  tugged_tight(loops.left_to_undo(crossings))
 }
 
 // Tugs until nothing more slides.

@@ -3,8 +3,8 @@
 // It plays every way back at once on copies of the real beach, a minute at a time, so the first to
 // save the beach is a best way.
 import ./beach { Beach, Tide, minutes_for, saves }
-import ./loop_law { left_to_undo }
-import ./loops { not_undone, undone_by }
+import ./loop_law
+import ./loops
 import ./moorings { Move }
 import ./outlook { Outlook, Sweep, outlook_of }
 import ./slack { is_tight }
@@ -26,7 +26,7 @@ const timed_moves: [Move] = [
 // The start of a way back, and the beach that it has reached. `to_undo` has the crossings that
 // haven't been walked back.
 type Trail { moves: List<Move>, beach: Beach, to_undo: List<Crossing>, can_pull: Bool }
-  claim @to_undo == left_to_undo(@beach.moorings.crossings)
+  claim @to_undo == loop_law.left_to_undo(@beach.moorings.crossings)
   claim @can_pull == not is_tight(@beach.moorings.crossings)
 
 // All that decides how a trail can go on, apart from the time. It leaves out the order in which
@@ -190,7 +190,7 @@ fn Trail.new(start: Beach) -> Trail {
   Trail {
     moves: [],
     beach: start,
-    to_undo: not_undone(crossings),
+    to_undo: loops.left_to_undo(crossings),
     can_pull: tangle.tightened(crossings).size < crossings.size,
   }
 }
@@ -251,12 +251,15 @@ fn Trail.extended(take self, move: Move) -> Trail? {
   crossings = @beach.moorings.crossings
   if move is :cross(_, _) {
     added = crossings[crossings.size - 1]
-    @to_undo.remove(try undone_by(@to_undo, added))
+    @to_undo.remove(try loops.undone_at(@to_undo, added))
     @can_pull = true
     proof loop_law.undoing_leaves_the_rest(crossings[..crossings.size - 1], added)
   }
 
-  if move is :pull { (@to_undo, @can_pull) = (not_undone(crossings), false) }
+  if move is :pull {
+    (@to_undo, @can_pull) = (loops.left_to_undo(crossings), false)
+  }
+
   self
 }
 
