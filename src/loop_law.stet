@@ -3,7 +3,7 @@
 part loop_order
 
 import ./rope_law { at_ends, past }
-import ./slack { are_opposite, is_tight, is_walked_back, share_a_row }
+import ./slack { are_opposite, is_loose_loop, is_tight, is_walked_back, share_a_row }
 import ./tangle { Crossing, max_lines, tightened }
 
 // The crossings that haven't been walked back, with the player's mistakes among them.
@@ -67,18 +67,11 @@ pub proof fn trip_counts_for_nothing(
   trip_goes(with_trip, start, count)
 }
 
-// Two lines cross twice with the same one on top, and nothing crosses either of them in between.
-spec fn is_loop(crossings: [Crossing], inner: Int, outer: Int) -> Bool {
-  0 <= inner < outer < crossings.size
-    and are_opposite(crossings[inner], crossings[outer])
-    and every between in inner + 1..outer { not share_a_row(crossings[between], crossings[outer]) }
-}
-
 // Takes out the loose loops at these places, one after another. It's none if one isn't there.
 spec fn with_loops_taken(crossings: [Crossing], loops: [(Int, Int)]) -> [Crossing]? {
   (inner, outer) = loops.last() else return crossings
   left = with_loops_taken(crossings, loops[..loops.size - 1]) else return none
-  if is_loop(left, inner, outer) { left.without(outer).without(inner) } else { none }
+  if is_loose_loop(left, inner, outer) { left.without(outer).without(inner) } else { none }
 }
 
 // Whichever loose loops are taken out, and in whatever order, a pull does at least as well.

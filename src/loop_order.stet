@@ -104,7 +104,7 @@ proof fn opposites_cancel(crossings: [Crossing], out: Crossing, back: Crossing) 
 }
 
 proof fn loop_may_go_first(crossings: [Crossing], inner: Int, outer: Int) {
-  require is_loop(crossings, inner, outer)
+  require is_loose_loop(crossings, inner, outer)
   claim look_alike(after_loops(crossings), after_loops(crossings.without(outer).without(inner)))
   decreases crossings.size
 
@@ -134,7 +134,7 @@ proof fn any_loops_may_go_first(crossings: [Crossing], loops: [(Int, Int)]) {
   if loops.last() is some((inner, outer)) {
     any_loops_may_go_first(crossings, loops[..loops.size - 1])
     if with_loops_taken(crossings, loops[..loops.size - 1]) is some(left)
-        and is_loop(left, inner, outer) {
+        and is_loose_loop(left, inner, outer) {
       loop_may_go_first(left, inner, outer)
     }
   }

@@ -6,18 +6,17 @@ pub spec fn share_a_row(a: Crossing, b: Crossing) -> Bool { a.gap - 1 <= b.gap <
 // If the same two lines make both crossings, the same one is on top each time.
 pub spec fn are_opposite(a: Crossing, b: Crossing) -> Bool { a.gap == b.gap and a.top != b.top }
 
-// `added` takes the two lines of an earlier crossing back on the same sides, and neither has been
-// crossed since. Other lines may have crossed each other any number of times in between.
-pub spec fn closes_loop(crossings: [Crossing], added: Crossing) -> Bool {
-  any first in 0..crossings.size {
-    are_opposite(crossings[first], added)
-      and every between in first + 1..crossings.size { not share_a_row(crossings[between], added) }
-  }
+// Two lines cross twice with the same one on top, and nothing crosses either of them in between.
+// Other lines may have crossed each other any number of times there.
+pub spec fn is_loose_loop(crossings: [Crossing], inner: Int, outer: Int) -> Bool {
+  0 <= inner < outer < crossings.size
+    and are_opposite(crossings[inner], crossings[outer])
+    and every between in inner + 1..outer { not share_a_row(crossings[between], crossings[outer]) }
 }
 
 // Somewhere, a line crosses another and comes straight back on the same side of it.
 pub spec fn has_loose_loop(crossings: [Crossing]) -> Bool {
-  any at in 0..crossings.size { closes_loop(crossings[..at], crossings[at]) }
+  any inner: Int, outer: Int { is_loose_loop(crossings, inner, outer) }
 }
 
 // The line that ends in `row` lies on the `pass` side of all that it crosses, right back to its
@@ -159,20 +158,25 @@ pub proof fn tight_all_along(crossings: [Crossing], at: Int) {
   if at < crossings.size { tight_all_along(crossings[..crossings.size - 1], at) }
 }
 
-pub proof fn loop_cancels(crossings: [Crossing], added: Crossing) {
-  claim if closes_loop(crossings, added) { cancels(crossings, added) }
+// A loop's outer crossing cancels from anywhere between the two, which `at` counts down through.
+proof fn loop_cancels(crossings: [Crossing], inner: Int, outer: Int, at: Int) {
+  require is_loose_loop(crossings, inner, outer), inner < at <= outer
+  claim cancels(crossings[..at], crossings[outer])
+  decreases at
 
-  if crossings.size > 0 { loop_cancels(crossings[..crossings.size - 1], added) }
+  if inner + 1 < at { loop_cancels(crossings, inner, outer, at - 1) }
 }
 
 pub proof fn tight_has_no_loop(crossings: [Crossing]) {
   require is_tight(crossings)
   claim not has_loose_loop(crossings)
 
-  prove every at in 0..crossings.size { not closes_loop(crossings[..at], crossings[at]) } by {
+  prove every inner: Int, outer: Int { not is_loose_loop(crossings, inner, outer) } by {
     // No crossing of a tight tangle cancels, and one that closed a loop would.
-    tight_all_along(crossings, at + 1)
-    loop_cancels(crossings[..at], crossings[at])
+    if is_loose_loop(crossings, inner, outer) {
+      tight_all_along(crossings, outer + 1)
+      loop_cancels(crossings, inner, outer, outer)
+    }
   }
 }
 
