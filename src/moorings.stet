@@ -189,16 +189,3 @@ pub fn Moorings.play(edit self, move: Move) {
     }
   }
 }
-
-// Whatever the tangle, an end that has just crossed a line can be walked back the way it came, and
-// a pull then removes two crossings at least.
-pub fn crossing_can_be_undone(take moorings: Moorings, heading: Heading, pass: Pass) -> Bool {
-  claim succeeds and result
-
-  var ropes = moorings
-  count = ropes.crossings.size
-  ropes.play(:cross(heading, pass)) catch _ { return true }
-  ropes.play(:cross(heading.opposite(), pass))
-  ropes.play(:pull)
-  ropes.crossings.size <= count
-}
