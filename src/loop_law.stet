@@ -2,9 +2,10 @@
 // the functions of the same names in loops.
 part loop_order
 
+import ./pull { tightened }
 import ./rope_law { at_ends, past }
 import ./slack { are_opposite, is_loose_loop, is_tight, is_walked_back, share_a_row }
-import ./tangle { Crossing, max_lines, tightened }
+import ./tangle { Crossing, max_lines }
 
 // The crossings that haven't been walked back, with the player's mistakes among them.
 pub spec fn left_to_undo(crossings: [Crossing]) -> [Crossing] {

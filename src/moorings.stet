@@ -1,5 +1,6 @@
 // The lines on the sand, the fisher at their free ends, and the moves that the fisher can make.
 // There's no tide here, so a storm can make the same moves.
+import ./pull
 import ./rope_law { at_ends }
 import ./slack { has_loose_line, has_loose_loop, is_tight, is_walked_back }
 import ./tangle { Crossing, Gap, Heading, Pass, Row, max_lines, uses_gap }
@@ -114,8 +115,7 @@ spec fn crossings_follow(before: Moorings, move: Move, after: [Crossing]) -> Boo
       and after == before.crossings + [added]
       and added.gap == min(before.fisher, before.row_after(move))
       and (row_on_top(added) == before.fisher) == (pass is :over)
-    :pull =>
-      is_pulled_tight(before.crossings, after) and after == tangle.after_pull(before.crossings)
+    :pull => is_pulled_tight(before.crossings, after) and after == pull.after_pull(before.crossings)
     :walk(_) | :pick_up | :put_down | :coil => after == before.crossings
   }
 }
@@ -177,7 +177,7 @@ pub fn Moorings.play(edit self, move: Move) {
       @fisher = row
     }
     :pull => {
-      tight = tangle.tightened(@crossings)
+      tight = pull.tightened(@crossings)
       if tight.size == @crossings.size { fail Refusal.nothing_slides }
       @crossings = tight
     }

@@ -5,8 +5,9 @@
 import ./beach { Beach, Tide, follows }
 import ./loop_law { left_to_undo, undone_at }
 import ./moorings { Move }
+import ./pull { after_tugs }
 import ./slack { is_tight }
-import ./tangle { Crossing, Gap, after_tugs, max_lines }
+import ./tangle { Crossing, Gap, max_lines }
 import ./way_law { Way, is_step_back, is_way_back }
 
 // No row from `crossed_rows` on down has a crossing.

@@ -7,6 +7,7 @@
 //      ╭─│─╯        ╰─│─╮
 //     ─╯ ╰───      ───╯ ╰─
 import ./moorings { Moorings }
+import ./picture_columns
 import ./tangle { Crossing, Row }
 
 // Marks the left of a tangle that has grown too wide to show whole.
@@ -34,9 +35,9 @@ pub fn scale_for(column_count: Size, width: Size) -> Scale {
 // Returns the strokes of every line that isn't coiled, each `width` long. If the crossings don't
 // all fit, those nearest the free ends are shown, since they're the ones to undo next.
 pub fn strokes(ropes: Moorings, width: Size, scale: Scale) -> List<Stroke> {
-  columns = tangle.columns(ropes.crossings)
+  columns = picture_columns.columns(ropes.crossings)
   column_width = scale.column_width()
-  hidden = max(tangle.column_count(ropes.crossings) - max(width - 1, 0) / column_width, 0)
+  hidden = max(picture_columns.column_count(ropes.crossings) - max(width - 1, 0) / column_width, 0)
 
   // For each row, the line that's in it so far, and how far that has been drawn.
   var lines = List.filled_by(ropes.rows(), row => Row(row))

@@ -2,6 +2,7 @@
 import extra/tui { Color, Frame, Style }
 import ./beach { Beach }
 import ./boats { Boat }
+import ./picture_columns { column_count }
 import ./ropes_picture
 import ./tangle { Heading, Row }
 
@@ -10,9 +11,7 @@ import ./tangle { Heading, Row }
 // them. `swell` counts up as the waves roll.
 pub data Scene { beach: Beach, facing: Heading?, min_columns: Size, swell: Size }
 
-fn Scene.widest(self) -> Size {
-  max(@min_columns, tangle.column_count(@beach.moorings.crossings))
-}
+fn Scene.widest(self) -> Size { max(@min_columns, column_count(@beach.moorings.crossings)) }
 
 // The boats are on the left of the lines, and the fisher and the tide's countdown on the right.
 const boats_width = 11

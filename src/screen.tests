@@ -6,6 +6,7 @@ import ./app { App }
 import ./beach { Beach }
 import ./boats { Boat }
 import ./keyboard { frame_after, usual_size }
+import ./picture_columns { column_count }
 import ./storm { Level, Seed }
 import ./tangle { Crossing }
 
@@ -85,7 +86,7 @@ fn recorded(crossings: [Crossing], end: Int) -> (Int, List<Bool>) {
 
 // A crossing can be drawn in 4 cells, and the boats, the fisher and the countdown need 23.
 fn Screen.has_room_for(self, crossings: [Crossing]) -> Bool {
-  4 * tangle.column_count(crossings) + 23 <= @width()
+  4 * column_count(crossings) + 23 <= @width()
 }
 
 fn check_screen(screen: Screen, beach: Beach) {

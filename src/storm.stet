@@ -6,7 +6,9 @@ part storm_proofs, tides
 import random { Rng }
 import ./beach { Beach, Tide, saves }
 import ./moorings { LineCount, Moorings, Move }
+import ./picture_columns { column_count }
 import ./plan { Stage, is_winning, stage_before, stage_for }
+import ./pull
 import ./slack { is_tight }
 import ./tangle { Crossing, Heading, Pass, Row, uses_gap }
 import ./way_back { best_way, tide_at_his_heels }
@@ -49,7 +51,7 @@ pub fn puzzle(level: Level, seed: Seed) -> Puzzle {
   claim is_winning(result.start, result.solution)
   claim is_tight(result.start.moorings.crossings)
   claim is_each_line_caught(result.start.moorings.crossings, level.lines)
-  claim tangle.column_count(result.start.moorings.crossings) <= max_columns
+  claim column_count(result.start.moorings.crossings) <= max_columns
 
   var rng = random.new(seed * Level.all.size + Int(level))
   Storm { moorings: ropes, solution } = narrow_storm(level, max_draws, edit rng)
@@ -89,11 +91,11 @@ type NoSideHolds {}
 // Draws storms until one is tight and fits the screen, or else settles for a gentle one.
 fn narrow_storm(level: Level, draws: Size, edit rng: Rng) -> Storm {
   claim result.is_over(level.lines)
-  claim tangle.column_count(result.moorings.crossings) <= max_columns
+  claim column_count(result.moorings.crossings) <= max_columns
 
   for _ in 0..draws {
     storm = blow(level.lines, level.crossings_per_line, edit rng) catch _ { continue }
-    if tangle.column_count(storm.moorings.crossings) <= max_columns { return storm }
+    if column_count(storm.moorings.crossings) <= max_columns { return storm }
   }
 
   gentle_storm(level.lines)
@@ -246,7 +248,7 @@ fn Storm.cross_tightly(edit self, heading: Heading, wanted: Pass) {
 fn Storm.stays_tight(self, move: Move) -> Bool {
   var trial = copy @moorings
   trial.play(move) catch refusal { panic("the storm's move was refused: {refusal}") }
-  tangle.tightened(trial.crossings) == trial.crossings
+  pull.tightened(trial.crossings) == trial.crossings
 }
 
 fn Storm.walk_to(edit self, row: Row) {

@@ -1,4 +1,5 @@
 import ./notation { crossings_of }
+import ./pull
 
 test "reversing any storm saves every boat" (level: Level, seed: Seed) {
   made = puzzle(level, seed)
@@ -10,7 +11,7 @@ test "reversing any storm saves every boat" (level: Level, seed: Seed) {
 test "every line starts out caught, in a tangle that's already tight" (level: Level, seed: Seed) {
   ropes = puzzle(level, seed).start.moorings
   expect ropes.crossings.size == [2, 4, 6, 8, 11, 14, 17, 21][Int(level)]
-  expect tangle.tightened(ropes.crossings) == ropes.crossings
+  expect pull.tightened(ropes.crossings) == ropes.crossings
   for row in 0..level.lines { expect not ropes.is_clear(row) }
 }
 
@@ -56,7 +57,7 @@ fn go_to(edit played: Beach, row: Int) {
 
 fn work(edit played: Beach, habit: Habit) {
   while played.outcome() is :unfinished {
-    tight = tangle.tightened(played.moorings.crossings)
+    tight = pull.tightened(played.moorings.crossings)
     lowest = Row(played.moorings.is_coiled.find_last_where(is_coiled => not is_coiled) else return)
     if not tight.any(crossing => crossing.touches(lowest)) {
       if not played.moorings.is_clear(lowest) { played.play(:pull) }

@@ -3,6 +3,7 @@ import extra/term_ui as ui
 import extra/tui { Style }
 import ./app { App, is_untouched }
 import ./help
+import ./picture_columns { column_count }
 import ./scene { Scene }
 import ./storm { Level }
 import ./tangle
@@ -77,7 +78,7 @@ fn show_beach(app: App) {
   picture = Scene {
     beach,
     facing: facing_shown(app),
-    min_columns: tangle.column_count(app.work.puzzle.start.moorings.crossings) + working_columns,
+    min_columns: column_count(app.work.puzzle.start.moorings.crossings) + working_columns,
     swell: ui.elapsed().ms() / wave_period.ms(),
   }
 

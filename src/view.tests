@@ -1,7 +1,7 @@
 // The moves, the end of a beach, the replay and the layout, from the keyboard. The other keys are
 // in help.tests, view_hints.tests, view_take_back.tests and view_tides.tests.
 import ./keyboard {
-  is_fisher_beside, prompt_on, report_on, first_key_line, keys_for, minutes_shown, prompt_after,
+  first_key_line, is_fisher_beside, keys_for, minutes_shown, prompt_after, prompt_on, report_on,
   type_into, watch_replay, winning_keys,
 }
 import ./storm { Seed, TideKind }

@@ -7,6 +7,7 @@ import ./loop_law
 import ./loops
 import ./moorings { Move }
 import ./outlook { Outlook, Sweep, outlook_of }
+import ./pull
 import ./slack { is_tight }
 import ./tangle { Crossing, Row }
 import ./way_law { has_way_back, is_best_way, leads_to }
@@ -191,7 +192,7 @@ fn Trail.new(start: Beach) -> Trail {
     moves: [],
     beach: start,
     to_undo: loops.left_to_undo(crossings),
-    can_pull: tangle.tightened(crossings).size < crossings.size,
+    can_pull: pull.tightened(crossings).size < crossings.size,
   }
 }
 
