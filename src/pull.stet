@@ -12,10 +12,15 @@ pub spec fn after_pull(crossings: [Crossing]) -> [Crossing] {
   after_tugs(loop_law.left_to_undo(crossings))
 }
 
+// What `tugged_tight` leaves, under a name that a proof can use for any list. It says only that the
+// same crossings always tug to the same tangle, which is all that the search's proof needs.
+//
+// A proof's list may be longer than code can hold, and a spec has to have a value even if the code
+// wouldn't return. No real pull meets either case, so the value given for them doesn't matter.
 pub spec fn after_tugs(to_undo: [Crossing]) -> [Crossing] {
   opaque
 
-  if to_undo.size <= 1 << 48 and tugged_tight(to_undo) returns _ {
+  if to_undo.size <= Size.max_items() and tugged_tight(to_undo) returns _ {
     tugged_tight(to_undo)
   } else {
     to_undo
