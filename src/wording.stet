@@ -1,6 +1,6 @@
 // What the game says to the player around the beach.
 import ./app { App, News }
-import ./beach
+import ./beach { Beach, minutes_for }
 import ./boats { Boat }
 import ./hint { Hint }
 import ./moorings { Move, Refusal }
@@ -28,32 +28,47 @@ table refusal_text(refusal: Refusal) -> Str {
   :beach_is_over    => "There's no more to do on this beach."
 }
 
-fn news_text(news: News) -> Text {
+// Says what has just happened.
+pub fn report(app: App) -> Text {
+  if app.replay is not none { return "The old fisher {narration(app.next_in_replay())}." }
+
+  // The end of a beach hides any other news, except that the beach has been brought back.
+  beach = app.work.beach
+  if app.news is some(news) and (news is :brought_back or beach.outcome() is :unfinished) {
+    return news_text(news, beach)
+  }
+
+  match beach.outcome() {
+    :saved => "{saved_text(beach)} {verdict(app)}"
+    :adrift(row) => adrift_text(row)
+    :unfinished => ""
+  }
+}
+
+fn news_text(news: News, beach: Beach) -> Text {
   match news {
     :refused(refusal) => refusal_text(refusal)
     :slid_free(count) => "You haul, and {count} crossings slide free."
     :coiled(row) => "{Boat.in_row(row).title}'s line is coiled and aboard."
     :nothing_to_take_back => "There's no move to take back."
-    :brought_back => "Your beach is back, as you left it."
+    :brought_back => brought_back_text(beach)
   }
 }
 
-// Says what has just happened.
-pub fn report(app: App) -> Text {
-  if app.replay is not none { return "The old fisher {narration(app.next_in_replay())}." }
-
-  // A beach can be brought back saved or lost. There's then no room for the verdict as well.
-  is_back = app.news is :brought_back
-  opening = if is_back { "Your beach is back. " } else { "" }
-  match app.work.beach.outcome() {
-    :saved => {
-      coiled = "{opening}Every line is coiled, in {app.work.beach.minute} minutes!"
-      if is_back { coiled } else { "{coiled} {verdict(app)}" }
-    }
-    :adrift(row) =>
-      "{opening}The tide has reached {Boat.in_row(row).title}'s line, and she's adrift."
-    :unfinished => if app.news is some(news) { news_text(news) } else { "" }
+// On a saved beach, there's no room for the verdict as well.
+fn brought_back_text(beach: Beach) -> Text {
+  opening = "Your beach is back"
+  match beach.outcome() {
+    :saved => "{opening}. {saved_text(beach)}"
+    :adrift(row) => "{opening}. {adrift_text(row)}"
+    :unfinished => "{opening}, as you left it."
   }
+}
+
+fn saved_text(beach: Beach) -> Text { "Every line is coiled, in {beach.minute} minutes!" }
+
+fn adrift_text(row: Row) -> Text {
+  "The tide has reached {Boat.in_row(row).title}'s line, and she's adrift."
 }
 
 fn narration(move: Move?) -> Text {
@@ -70,7 +85,7 @@ fn narration(move: Move?) -> Text {
 }
 
 fn verdict(app: App) -> Text {
-  par = app.work.puzzle.solution.sum(move => beach.minutes_for(move))
+  par = app.work.puzzle.solution.sum(move => minutes_for(move))
   if app.work.beach.minute < par { return "That beats the old fisher's {par}." }
   if app.work.beach.minute == par {
     "That matches the old fisher."
