@@ -92,10 +92,10 @@ fn add_crossing(
 ) {
   (falling_layer, rising_layer) = layers(scale, crossing.top)
   for (layer, line) in [(falling_layer, falling), (rising_layer, rising)] {
-    for down, glyphs in layer {
-      for across, glyph in glyphs.char_list() {
+    for dy, glyphs in layer {
+      for dx, glyph in glyphs.char_list() {
         if glyph != ' ' {
-          found.push(Stroke { x: left + across, y: 2 * crossing.gap + down, glyph, line })
+          found.push(Stroke { x: left + dx, y: 2 * crossing.gap + dy, glyph, line })
         }
       }
     }

@@ -23,15 +23,23 @@ const warning_minutes = 5
 // The rows of boats, and a line each for the dunes, the first mast and the sea.
 pub fn height_for(rows: Size) -> Int { 2 * rows + 3 }
 
+// These, and the ground's below, are among the terminal's 256 colors.
+const black = 16
+const gray = 240
+const white = 231
+const red = 160
+const oilskin_yellow = 220
+
 table Ground | color: u8 | texture: u8 {
   dunes      | 187       | 64
   sand       | 230       | 187
   wet_sand   | 223       | 180
-  surf       | 117       | 231
+  surf       | 117       | white
   sea        | 25        | 75
 }
 
-// Where the beach lies in its frame. `top` is the line that row 0 is on.
+// Where the beach lies in its frame. `top` is the line that row 0 is on, and a `beach_y` counts
+// lines from there.
 data Layout { left: Int, top: Int, line_width: Size }
 
 fn Layout.ends(self) -> Int { @left + boats_width + @line_width }
@@ -56,31 +64,38 @@ pub fn paint(edit frame: Frame, scene: Scene) {
   paint_fisher(edit frame, scene, layout)
 }
 
-// Row r is at `down` 2r. The gap above a row gets wet with it, and has the surf once it's flooded.
-fn ground_at(beach: Beach, down: Int) -> Ground {
-  if down < -1 { return :dunes }
+// Row r is at `beach_y` 2r. The gap above a row gets wet with it, and has the surf once it's
+// flooded.
+fn ground_at(beach: Beach, beach_y: Int) -> Ground {
+  if beach_y < -1 { return :dunes }
   rows = beach.moorings.rows()
   waterline = 2 * beach.tide.floods_at.count(minute => minute > beach.minute) - 1
-  is_out = not beach.is_flooded(rows - 1)
-  surf = if is_out and beach.minutes_left(rows - 1) > warning_minutes {
-    waterline + 1
-  } else {
-    waterline
+
+  // While the tide is still out, the surf keeps a line further off. That lets it be seen to come in
+  // as a warning, before any row floods.
+  is_out = beach.minutes_left(rows - 1) > warning_minutes
+  surf = if is_out { waterline + 1 } else { waterline }
+  if beach_y >= surf {
+    return if beach_y == surf { :surf } else { :sea }
   }
 
-  if down >= surf {
-    return if down == surf { :surf } else { :sea }
-  }
-
-  row = min((down + 1) / 2, rows - 1)
+  row = min((beach_y + 1) / 2, rows - 1)
   if beach.minutes_left(row) <= warning_minutes { :wet_sand } else { :sand }
 }
 
 // Writes on the ground in this color, or in white where that wouldn't show under the sea.
-fn put(edit frame: Frame, scene: Scene, layout: Layout, x: Int, down: Int, text: Str, color: u8) {
-  ground = ground_at(scene.beach, down)
-  ink = Color.numbered(if ground is :sea { 231 } else { color })
-  frame.put(x, layout.top + down, text, Style {
+fn put(
+  edit frame: Frame,
+  scene: Scene,
+  layout: Layout,
+  x: Int,
+  beach_y: Int,
+  text: Str,
+  color: u8,
+) {
+  ground = ground_at(scene.beach, beach_y)
+  ink = Color.numbered(if ground is :sea { white } else { color })
+  frame.put(x, layout.top + beach_y, text, Style {
     color: ink,
     background: :numbered(ground.color),
     bold: true,
@@ -88,8 +103,8 @@ fn put(edit frame: Frame, scene: Scene, layout: Layout, x: Int, down: Int, text:
 }
 
 fn paint_ground(edit frame: Frame, scene: Scene, layout: Layout, y: Int) {
-  down = y - layout.top
-  ground = ground_at(scene.beach, down)
+  beach_y = y - layout.top
+  ground = ground_at(scene.beach, beach_y)
   var text = ""
   for x in 0..frame.columns {
     scatter = (x * x * 7 + x * y * 13 + y * y * 29 + x * 3) % 47
@@ -129,7 +144,7 @@ fn paint_lines(edit frame: Frame, scene: Scene, layout: Layout) {
 
 fn paint_boat(edit frame: Frame, scene: Scene, layout: Layout, row: Row) {
   boat = Boat.in_row(row)
-  hull = Style { color: :numbered(231), background: :numbered(boat.paint), bold: true }
+  hull = Style { color: :numbered(white), background: :numbered(boat.paint), bold: true }
   put(edit frame, scene, layout, layout.left + 1, 2 * row, "◥        ◤", boat.paint)
   frame.put(layout.left + 2, layout.top + 2 * row, " {boat.title}".pad_end(8), hull)
 
@@ -153,7 +168,7 @@ fn paint_countdown(edit frame: Frame, scene: Scene, layout: Layout, row: Row) {
   if scene.beach.moorings.is_coiled[row] { return }
   left = scene.beach.minutes_left(row)
   text = if left > 0 { "{left}m" } else { "lost" }
-  color: u8 = if left <= warning_minutes { 160 } else { 240 }
+  color: u8 = if left <= warning_minutes { red } else { gray }
   put(edit frame, scene, layout, layout.ends() + 6, 2 * row, text.pad_start(4), color)
 }
 
@@ -165,9 +180,9 @@ fn fisher_row(beach: Beach) -> Int {
 }
 
 fn paint_fisher(edit frame: Frame, scene: Scene, layout: Layout) {
-  (x, down) = (layout.ends() + 3, 2 * fisher_row(scene.beach))
-  oilskin = Style { color: :numbered(16), background: :numbered(220), bold: true }
-  frame.put(x, layout.top + down, "☺ ", oilskin)
-  if scene.facing is :up { put(edit frame, scene, layout, x, down - 1, "▲", 16) }
-  if scene.facing is :down { put(edit frame, scene, layout, x, down + 1, "▼", 16) }
+  (x, beach_y) = (layout.ends() + 3, 2 * fisher_row(scene.beach))
+  oilskin = Style { color: :numbered(black), background: :numbered(oilskin_yellow), bold: true }
+  frame.put(x, layout.top + beach_y, "☺ ", oilskin)
+  if scene.facing is :up { put(edit frame, scene, layout, x, beach_y - 1, "▲", black) }
+  if scene.facing is :down { put(edit frame, scene, layout, x, beach_y + 1, "▼", black) }
 }

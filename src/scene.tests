@@ -33,6 +33,12 @@ test "the sea covers a row just when its time runs out" {
   expect line_of("Eider", text).contains("(@)") and line_of("Petrel", text).contains("lost")
 }
 
+test "the surf comes up beside the lowest row when that has five minutes left" {
+  start = straight_beach([20, 6])
+  expect ground_at(start, 3) is :sand and ground_at(start, 4) is :surf
+  expect ground_at(played(start, [:walk(:down)]), 3) is :surf
+}
+
 // Walks and coils at random, in any order, under a tide that's close behind.
 test "until a boat is lost, the fisher is drawn in their row, or just above the water that covers it" {
   rows = each(2..=tangle.max_lines)
