@@ -1,101 +1,79 @@
 # Over and Under
 
-A puzzle for the terminal. A storm has braided the boats' lines together across the sand. Walk their free ends over and under each other, pull tight, and coil every line before the tide reaches its boat.
+Over and Under is a puzzle game for the terminal. A storm has braided the boats' mooring lines together across the sand, and the tide is coming in. You are the fisher. You carry the lines' free ends over and under each other, pull them tight, and try to coil every line before the water reaches its boat. There are eight beaches, which grow from two lines to seven.
 
-     ◥ Puffin ◤───╮ ╭───╮ ╭────────●  ☺   26m
-          ╷     ╭─│─╯ ╭─│─╯
-     ◥ Petrel ◤─╯ ╰───╯ ╰──────────●      22m
-
-The unbroken line is on top. To undo the crossing nearest the ends, carry that line back **over** the other, or the other back **under** it, and pull.
-
-## Running it
-It needs a UTF-8 terminal of 80 by 24.
+## Your first beach
+The game needs a UTF-8 terminal of at least 80 by 24. Build it and start it like this:
 
     stet build
-    tmp/main                        # eight beaches, from two lines to seven
-    tmp/main --beach 8 --seed 2     # a seed always gives the same tangles
-    tmp/main --tide middling        # ordinary (the default), middling or spring
+    tmp/main --beach 1 --seed 1
 
+Press Enter to close the help, and you'll see this tangle:
+
+    ◥ Puffin ◤───╮ ╭───╮ ╭───────────────────●  ☺   26m
+         ╷     ╭─│─╯ ╭─│─╯
+    ◥ Petrel ◤─╯ ╰───╯ ╰─────────────────────●      22m
+
+The boats are on the left, and the free ends are on the right, where you stand as ☺. The number shows how many minutes a row has before it floods. At each crossing, the unbroken line is on top. You undo the crossing nearest the ends by carrying the top line back **over** the other, or the other back **under** it.
+
+1. Press **Space** to pick up the end of Puffin's line.
+2. Press **u** to duck under Petrel's line, since Puffin's is beneath at the nearer crossing.
+3. Press **o** to step back over it, since Puffin's is on top at the other. The tangle looks worse for now.
+4. Press **p** to pull tight, and all four crossings slide free.
+5. Press **c** to coil Puffin's line.
+6. Press **j** to walk down to Petrel's row.
+7. Press **c** to coil her line too.
+
+The game says, "Every line is coiled, in 6 minutes! That beats the old fisher's 7." Press Enter for the next beach, or q to quit.
+
+## How to play
 | Key | What it does | Minutes |
 |-|-|-|
-| ↑ ↓, or k j | Walk a row. With an end in hand, choose which way to cross | 1 to walk |
-| Space | Pick up or put down an end | 0 |
-| o, u | Step over or duck under the next line | 1 |
-| p | Pull every line tight | 1 |
-| c | Coil the line in your row | 1 |
-| z, or Backspace | Take back a minute. At minute 0, bring back the beach that you left | |
-| r, n | Restart this tangle, or get a new one | |
-| t | Go to the next tide, and start this tangle afresh | |
-| h | Ask the old fisher for a hint | |
-| s | Watch the old fisher's best way | |
-| Enter | Go on from a beach that's saved | |
-| ?, q | Help, quit | |
+| ↑ ↓, or k j | Walk a row. With an end in hand, choose which way to cross. | 1 to walk |
+| Space | Pick up or put down an end. | 0 |
+| o, u | Step over or duck under the next line. | 1 |
+| p | Pull every line tight. | 1 |
+| c | Coil the line in your row, once it has no crossings. | 1 |
+| z, or Backspace | Take back a minute. At minute 0, bring back the beach that you left. | |
+| r, n | Restart this tangle, or get a new one. | |
+| t | Start this tangle afresh on the next tide. | |
+| h | Ask the old fisher for a hint. | |
+| s | Watch the old fisher's best way. | |
+| Enter | Go on from a beach that's saved. | |
+| ?, q | Open the help, or quit. | |
 
-Time passes only when you move, and each row shows how much it has left. On later beaches, free the lowest boat first, and undo several crossings for each pull.
+Time passes only when you move, so you can think for as long as you like. If the tide reaches a line that isn't coiled, its boat goes adrift and the beach is lost, but you can take moves back or start again. On later beaches, free the lowest boat first, and undo several crossings for each pull.
 
-If r, n or t leaves a beach that's past minute 0, the game keeps it, and z at minute 0 brings it back with every move that you could take back. Only the latest is kept, until you bring it back or go on by Enter.
+If you leave a beach by r, n or t after minute 0, the game keeps it, and z at minute 0 brings it back with all of its moves. Only the latest is kept, until you bring it back or go on by Enter.
 
-## The old fisher and the tides
-The old fisher coils the lines from the lowest up, and crosses only to undo a crossing that has none left to undo further out on its rows. Saving the beach like that is a *way back*, and his *best way* is one that finishes soonest. The replay plays it from minute 0, and your time is compared with it.
+You can choose where to start with `--beach` (1 to 8), `--seed` and `--tide` (ordinary, middling or spring). A seed always gives the same tangles. Without these options, you start on beach 1 and the ordinary tide, with a random seed.
 
-Press h and he looks at your own position, mistakes and all. He names the next move of a best way from there, and leaves the picking up and putting down to you. If he sees no way, he gives the fewest minutes to take back. A hint takes no time, and shows until your next move that takes time, taking back or fresh start.
+### The old fisher
+The old fisher coils the lines from the lowest up, and crosses only to undo a crossing that has none left to undo further out on its rows. Saving a beach like that is a *way back*, and his *best way* is one that finishes soonest. His replay shows it from minute 0 on the tide in play, and your time is compared with it.
 
-Every tangle has three tides. The ordinary tide leaves time to spare. The spring tide leaves him none: each row floods in the minute that he coils its line. On the middling tide, each row floods halfway between the two, rounded down. On a few tangles that would leave no way back, so there the water waits a little in some rows (see NOTES.md).
+When you ask for a hint, he looks at your own position, mistakes and all. He names the next move of a best way, and leaves the picking up and putting down to you. If he sees no way back, he gives the fewest minutes to take back. You have moves that he doesn't, so you can sometimes beat him, or save a beach that he has given up on.
 
-t goes from ordinary to middling to spring, and back to ordinary. r, n and Enter keep the tide that you're on.
+### The three tides
+The ordinary tide leaves time to spare. The spring tide leaves the old fisher none, since each row floods in the minute that he coils its line. On the middling tide, each row floods halfway between the two, rounded down, or a little later if that would leave no way back. The t key goes from ordinary to middling to spring and round again, while r, n and Enter keep the tide that you're on.
+
+[NOTES.md](NOTES.md) has the finer rules, and [AGENTS.md](AGENTS.md) is a guide to the code.
 
 ## What's proved
-These are proved of the game's state (src/app.stet). Which key does what, and what's drawn, are only tested.
+`stet prove` shows that these hold of the game's state, for every beach, seed and tide.
 
-**Moves**
-- Until the beach is saved or lost, every legal move is accepted, except a walk into a flooded row. Any other move is refused, and leaves the beach and the clock as they were.
-- Carrying a line across another records one crossing, with the carried line on top just if you stepped over.
-- A line can be coiled when it has no crossings, and never before, nor once its row has flooded.
-- A step, a crossing, a pull and a coil take one minute each. A boat is adrift just when its row's time has run out with its line uncoiled.
+- **Moves.** A legal move is accepted and takes the time given above, and any other leaves your beach as it was. A crossing records which line is on top. A line can be coiled only when it has no crossings, and a boat is adrift just when its row has flooded with its line uncoiled.
+- **Pulling.** A pull only slides the lines as real rope could, with every end held in place. It leaves no loose loop, where two lines cross twice running with the same one on top and nothing crosses either in between. A trip out and straight back, with no pull on the way, never changes what it leaves.
+- **Puzzles.** Every tangle starts with every line crossed and nothing to pull out. It can be saved on all three tides, and the replay is a best way. The middling tide lies between the other two, and is exactly halfway whenever that leaves a way back.
+- **Hints.** A move that he names is the next of a best way. He says to take back only when no way back is left, and then by the fewest minutes that give one. From any position, doing what each hint says saves every boat.
+- **Your work.** Taking back gives exactly the beach from before your last move that took time, and a kept beach comes back exactly as you left it. A hint or a replay never changes your beach.
 
-**Pulling**
-
-A tangle is *tight* when a pull finds nothing to remove (src/slack.stet). Real rope could sometimes still be worked shorter.
-- A pull only slides the lines as real rope could, with every end where it was. Only a crossing can really change the tangle. This rests on a published theorem about braids, which is taken on trust (Dynnikov's coordinates, in src/rope_law.stet).
-- A pull leaves no loose loop, where two lines cross twice running with the same one on top and no third line crosses either of them in between. That covers any two such crossings that lie side by side in the picture.
-- Nor does a pull leave any crossing on a loose line, and it's never refused while there's one to clear. A line is loose if it ends in its boat's row and is on top of all that it crosses, or beneath, and no line from above that row crosses one from below.
-- A trip across any number of lines and straight back on the same sides, with no pull on the way, counts for nothing. The next pull leaves exactly the tangle that it would have left without the trip, whatever you did before it or after.
-- However your moves are mixed, a pull leaves no more crossings than you'd get by taking out loose loops one after another, in any order.
-- If you walk back a tight tangle's latest crossings, latest first, a pull removes exactly those.
-
-**Puzzles**
-- Every seed gives a puzzle on every beach, and making it ends without a panic. Its tangle is tight, has every line crossed, and is at most 14 crossings wide.
-- Every tangle can be saved on all three tides, and the replay's moves are a best way: no way back finishes sooner.
-- On the ordinary tide, reversing the storm's moves is a way back, once the pulls and coils are put in.
-- A seed has the same tangle on all three tides. No row floods sooner on the middling tide than on the spring tide, or later than on the ordinary one.
-- The middling tide is exactly halfway whenever that leaves a way back, and never sooner than halfway. How long it waits otherwise is only tested.
-- That the spring and middling tides are any harder than the ordinary one is only tested. If the search for a spring tide ever failed, all three would be the ordinary tide.
-
-**Hints**
-
-The old fisher looks only for a way back (src/way_law.stet). You have moves that he doesn't, so a beach can sometimes still be saved when he says to take back.
-- He says to take back just when no way back is left, and then by the fewest minutes that give one. He says that there's nothing left to do just when the beach is saved. Otherwise he names the next move of a best way, leaving out picking up and putting down.
-- From any position, doing what each hint says saves every boat, and only the first can say to take back.
-- Asking changes nothing but the hint, and a hint is right for as long as it shows. That it stays on show when you pick up or put down an end is only tested.
-- It's only tested that asking always gets an answer. The game would panic if no earlier minute had a way back, though every tangle is proved to have one from minute 0.
-
-**Taking back and the replay**
-- Taking back gives exactly the beach from before the last move that took time, and can be repeated back to minute 0. Restarting gives the same puzzle from its start.
-- Restarting, a new tangle and switching tides keep the beach that they leave, if it's past minute 0. Taking back at minute 0 then gives exactly that beach, with its seed, its tide and its moves to take back, and it's no longer kept.
-- A kept beach stays as it is until it's brought back, a later one is kept in its place, or you go on from a saved beach, which forgets it.
-- Your beach changes only by a legal move, by taking back, by bringing back the kept one, or by starting a beach afresh. Opening and closing the help leave it alone.
-- Going on does nothing until the beach is saved, and then starts the next beach. After the eighth, you stay on the eighth.
-- Restarting, a new tangle and going on keep the tide. Switching tides starts the same beach and seed afresh on the next: ordinary, middling, spring, and ordinary again.
-- The replay ends with every boat saved. Nothing that's typed while it runs changes your beach, the moves that you can take back or the kept beach.
-
-The proofs assume that the program doesn't run out of memory or stack. A pull recurses about once for each crossing, and a minute adds at most one.
+The proofs take on trust a published theorem about braids, which says what real rope can do (see src/rope_law.stet). They also assume that the program doesn't run out of memory or stack, and that asking for a hint gets an answer.
 
 ## What's only tested
-- The screen. Tests follow each line across the finished screen, and compare its overs, unders, color and countdown with the beach. They also check that a new tangle shows whole in 80 columns, that none is cut while the terminal has room for it, and that the fisher is on dry sand until a boat is lost.
-- The keys and the wording. Tests play whole beaches by reading each hint off the screen.
-- That the spring tide is the soonest one, by the rule in NOTES.md. On beaches of up to four lines, it's compared with a slow model that tries every tide.
-- How long the middling tide waits where halfway leaves no way back. It's compared with a slow model. In 70,000 tangles of beaches 6 to 8, no row waited more than 2 minutes.
-- That a seed's tangles and its three tides are the ones that it has always had, for ten seeds on each beach.
-- That a hint or a new beach comes within a second. The slowest that was found took under a fifth of one.
-- That the order of work matters on later beaches.
-- That a pull also slides loops past other lines and their hooks, that a line which is loose before a pull is clear after it, and that a pull never makes two lines cross more often.
+`stet test --scripts` tries these on examples and on random games.
+
+- **The screen and the keys.** Tests follow each line across the screen and compare it with the beach, read the game's words, and play whole beaches from the keyboard, including the one above.
+- **How hard the tides are.** On small beaches, a slow model confirms that the spring tide is the soonest that leaves a way back. Other tests check how long the middling tide waits when it can't be halfway, and that the order of work matters on later beaches.
+- **The rest of a pull.** Tests check that it slides loops past other lines, that it clears a line which lay loose on top or beneath, and that it never makes two lines cross more often.
+- **Seeds.** Ten seeds on each beach are checked to give the tangles and tides that they always have.
+- **Getting an answer.** Tests check that asking for a hint always gives one, and that a hint or a new beach comes within a second.

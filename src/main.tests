@@ -2,6 +2,7 @@
 import sockets { FakeSignals }
 import system { FakeEnv, FakeLog, FakeStdin, FakeStdout }
 import unix { FakeTerminal }
+import extra/tui
 
 with Env = FakeEnv.new(),
   Log = FakeLog.new(),
@@ -42,6 +43,21 @@ test "the options choose the beach and its tangle" {
   Env.arguments = ["--beach", "8", "--seed", "42"]
   Stdin.after(1s, "q")
   expect main() == 0 and Stdout.out.contains("Hurricane") and Stdout.out.contains("42")
+}
+
+// The program writes this as it quits, to put back what the terminal showed before.
+const leaves_screen = "\x1b[?1049l"
+
+test "the first beach in README.md is won by the keys that it gives" {
+  run_as_written()
+  Env.arguments = ["--beach", "1", "--seed", "1"]
+  Stdin.after(1s, "\r uopcjc")
+  Stdin.after(2s, "q")
+  expect main() == 0
+
+  var screen = tui.Pane.new(80, 24, 0)
+  _ = screen.push(Stdout.out[..Stdout.out.find_bytes(leaves_screen) else panic("it's still up")])
+  expect screen.frame(0).text().contains("in 6 minutes! That beats the old fisher's 7.")
 }
 
 test "a beach that doesn't exist is refused" {
