@@ -55,8 +55,10 @@ pub proof fn stays_right(hint: Hint, before: Beach, move: Move, after: Beach, pa
   spec back: Move = if move is :pick_up { :put_down } else { :pick_up }
   prove is_step_back(after, back, before)
 
-  // Each beach has every way back that the other has.
+  // Every way back from after the move gives one from before it.
   way_law.step_keeps_ways(before, move, after)
+
+  // The same goes the other way, so the two beaches have the same best ways.
   way_law.step_keeps_ways(after, back, before)
   if hint is :next(named) {
     prove every way: Way {

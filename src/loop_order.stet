@@ -113,7 +113,6 @@ proof fn loop_may_go_first(crossings: [Crossing], inner: Int, outer: Int) {
   if outer < end {
     loop_may_go_first(crossings[..end], inner, outer)
     prove rest == crossings[..end].without(outer).without(inner) + [crossings[end]]
-    stay_alike(after_loops(crossings[..end]), after_loops(rest[..rest.size - 1]), crossings[end])
   } else if inner < end - 1 {
     // The loop's outer crossing changes places with the distant one before it.
     spec nearer = crossings[..end - 1] + [crossings[end]]

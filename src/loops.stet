@@ -26,7 +26,6 @@ fn after_trips(crossings: [Crossing]) -> List<Crossing> {
   var left = List<Crossing>()
   for at, crossing in crossings {
     invariant left == loop_law.after_trips(crossings[..at])
-    invariant at_ends(left) == at_ends(crossings[..at])
 
     if left.last() is some(last) and are_opposite(last, crossing) {
       proof rope_law.loop_slides_off(at_ends(left[..left.size - 1]), last, crossing)

@@ -223,10 +223,13 @@ pub proof fn one_way_holds(crossings: [Crossing], added: Crossing) {
   require twists_one_way(crossings, added.top)
   claim not gives_way(crossings, added)
 
-  // Neither the falling line nor the rising one has slack.
   spec falling: Pass = if added.top is :down { :over } else { :under }
   spec rising: Pass = if added.top is :down { :under } else { :over }
+
+  // The falling line has no slack.
   one_way_has_no_slack(crossings, added.top, added.gap, added.gap + 1, falling)
+
+  // Nor has the rising one.
   one_way_has_no_slack(crossings, added.top, added.gap + 1, added.gap, rising)
 }
 
